@@ -1,0 +1,39 @@
+// Answers the port in walker.stet by calling the walker.
+// files: walker
+// cc: -Iwalker walker/remap.c
+#include <stdlib.h>
+#include <string.h>
+
+#include "remap.h"
+#include "stet.h"
+
+// It never changes once it's loaded, so any thread may query it.
+struct Table {
+  Remap remap;
+  uint8_t image[];  // A copy, since Stet only lends its bytes for one call.
+};
+
+static StetOutcome walker_Table_load(Bytes image, StetOutcome ok(Table *result)) {
+  Table *table = malloc(sizeof *table + image.size);
+  if (!table) return stet_fail("there isn't enough memory to load it");
+  if (image.size > 0) memcpy(table->image, image.data, image.size);
+
+  RemapError error;
+  if (remap_load(&table->remap, table->image, image.size, &error)) return ok(table);
+  free(table);
+  return stet_fail("%s", error.message);
+}
+
+static void walker_free_Table(Table *self) { free(self); }
+
+static int64_t walker_Table_physical_pages(Table *self) { return self->remap.physical_pages; }
+
+static TextList walker_Table_domain_names(Table *self) {
+  TextList names = {0};
+  for (uint32_t domain = 0; domain < self->remap.domain_count; domain++) {
+    char name[REMAP_NAME_BYTES + 1];
+    remap_domain_name(&self->remap, domain, name);
+    stet_push(&names, stet_string(name));
+  }
+  return names;
+}

@@ -1,0 +1,99 @@
+// These tests call the real C walker.
+import ./images { Extent, Image, block_bit, both_bits, entry, read_bit }
+
+fn refusal(bytes: [u8]) -> Text? {
+  _ = Table.load(bytes) catch e { return e.message }
+  none
+}
+
+test "an image gives its domains and the size of its physical space" {
+  longest = "x".repeat(28)
+  table = Table.load(Image(["camera", "DSP_0-b", longest]).bytes())
+  expect table.domain_names() == ["camera", "DSP_0-b", longest]
+  expect table.physical_pages() == 1 << 20
+  expect Table.load(Image(["a"], 12).bytes()).physical_pages() == 1
+  expect Table.load(Image(["a"], 52).bytes()).physical_pages() == 1 << 40
+}
+
+test "a bad header is refused" {
+  expect refusal(each("", "REMAPTB1", "REMAPTB2 and twelve more"))
+    == "it isn't a remapping table image"
+  expect refusal(Image(["a"], 11).bytes()) == "a physical address has 12 to 52 bits, not 11"
+  expect refusal(Image(["a"], 53).bytes()) == "a physical address has 12 to 52 bits, not 53"
+  expect refusal(Image([]).bytes()) == "it has no domains or no tables"
+}
+
+test "an image has to be as long as its header says" {
+  bytes = Image(["a"]).bytes()
+  expect refusal(bytes[..4147]) == "it has 4147 bytes, but its header calls for 4148"
+  expect refusal(bytes + [0]) == "it has 4149 bytes, but its header calls for 4148"
+
+  // In 32 bits, the size of this many tables would wrap to that of one.
+  var huge = copy bytes
+  huge[18] = 0x10
+  expect refusal(huge) == "it has 4148 bytes, but its header calls for 4294971444"
+}
+
+test "a domain needs a plain name of its own" {
+  expect refusal(Image(["a", each("", "b c", "b#", "é", "b\0c")]).bytes())
+    == "domain 1 has no valid name"
+  expect refusal(Image(["a", "b", "a"]).bytes()) == "two domains are named a"
+}
+
+test "an entry may end at the top of the physical space, but not past it" {
+  extent = each(Extent.all)
+  bits = each(u32(32), 51)
+  last_start = (1 << (Int(bits) - 12)) - extent.pages
+  var image = Image(["a"], bits)
+  image.map(0, 0, last_start, extent)
+  expect refusal(image.bytes()) is none
+
+  image.map(0, 0, last_start + 1, extent)
+  expect refusal(image.bytes())
+    == "in a, entry 0 of table {2 - extent.level} runs past the top of the physical space"
+}
+
+test "a block doesn't wrap round the widest physical space" {
+  var image = Image(["a"], 52)
+  image.map(0, 0, (1 << 40) - 1, :block_1g)
+  expect refusal(image.bytes())
+    == "in a, entry 0 of table 0 runs past the top of the physical space"
+}
+
+test "reserved bits are refused, unless the entry is absent" {
+  reserved = u64(1) << each(3, 11, 52, 63)
+  var image = Image(["a"])
+  image.tables[0][7] = reserved | block_bit
+  expect refusal(image.bytes()) is none
+
+  image.tables[0][7] = reserved | block_bit | read_bit
+  expect refusal(image.bytes()) == "in a, entry 7 of table 0 has reserved bits set"
+}
+
+test "a leaf can't be a block" {
+  var image = Image(["a"])
+  image.map(0, 5, 0, rights: both_bits | block_bit)
+  expect refusal(image.bytes()) == "in a, entry 5 of table 2 is a leaf, so it can't be a block"
+}
+
+test "a table has to be in the image" {
+  var image = Image(["a"])
+  number = each(1, 1 << 32)
+  image.tables[0][0] = entry(number, both_bits)
+  expect refusal(image.bytes()) == "a uses table {number}, which isn't there"
+
+  image.domains[0].1 = 9
+  expect refusal(image.bytes()) == "a uses table 9, which isn't there"
+}
+
+test "two domains may use the same table, but one domain can't use it twice" {
+  var image = Image(["a", "b"])
+  middle = image.add_table()
+  image.tables[0][0] = entry(middle, both_bits)
+  image.tables[1][0] = entry(middle, both_bits)
+  expect refusal(image.bytes()) is none
+
+  again = each(middle, 1)
+  image.tables[1][1] = entry(again, both_bits)
+  expect refusal(image.bytes()) == "b uses table {again} twice"
+}
