@@ -37,3 +37,18 @@ static TextList walker_Table_domain_names(Table *self) {
   }
   return names;
 }
+
+static Translation walker_Table_translate(Table *self, uint32_t domain, int64_t page) {
+  static const Rights rights[] = {
+      [REMAP_READ] = Rights_read_only,
+      [REMAP_WRITE] = Rights_write_only,
+      [REMAP_READ | REMAP_WRITE] = Rights_read_write,
+  };
+
+  RemapTranslation found = remap_translate(&self->remap, domain, page);
+  Target target = {.page = found.physical_page, .rights = rights[found.rights]};
+  return (Translation){
+      .target = {.is_some = found.rights != 0, .value = target},
+      .page_count = found.page_count,
+  };
+}

@@ -1,12 +1,21 @@
 // The team's C walker, which is in walker/. walker.c connects it to this port.
 import glue
-import ./pages { Page }
+import ./pages { DevicePage, Domain, Page, Rights }
 
 // A loaded image, which stays in the walker's memory until it's dropped.
 pub foreign type Table
+
+pub type PageCount = Int where 1 <= it <= pages.device_pages
+
+pub data Target { page: Page, rights: Rights }
+
+// What a device page translates to, or none if a transfer there faults. The same entry decides
+// `page_count` pages, starting with the one that was asked for, and maps them in order.
+pub data Translation { target: Target?, page_count: PageCount }
 
 pub port Walker {
   Table.load(image: [u8]) -> Table fails glue.LibraryError
   Table.physical_pages(self) readonly -> Page
   Table.domain_names(self) readonly -> List<Text>
+  Table.translate(self, domain: Domain, page: DevicePage) readonly -> Translation
 }

@@ -1,5 +1,5 @@
 // These tests call the real C walker.
-import ./images { Extent, Image, block_bit, both_bits, entry, read_bit }
+import ./images { Extent, Image, block_bit, both_bits, entry, read_bit, write_bit }
 
 fn refusal(bytes: [u8]) -> Text? {
   _ = Table.load(bytes) catch e { return e.message }
@@ -96,4 +96,53 @@ test "two domains may use the same table, but one domain can't use it twice" {
   again = each(middle, 1)
   image.tables[1][1] = entry(again, both_bits)
   expect refusal(image.bytes()) == "b uses table {again} twice"
+}
+
+fn mapped(page: Page, page_count: PageCount, rights: Rights = :read_write) -> Translation {
+  Translation { target: Target { page, rights }, page_count }
+}
+
+fn fault(page_count: PageCount) -> Translation { Translation { target: none, page_count } }
+
+test "a leaf maps one page, for its own domain" {
+  var image = Image(["a", "b"], 52)
+  image.map(0, 0x40_0203, 77)
+  image.map(0, pages.device_pages - 1, (1 << 40) - 1)
+  table = Table.load(image.bytes())
+  expect table.translate(0, 0x40_0203) == mapped(77, 1)
+  expect table.translate(0, pages.device_pages - 1) == mapped((1 << 40) - 1, 1)
+  expect table.translate(0, each(0x40_0202, 0x40_0204)) == fault(1)
+  expect table.translate(1, 0x40_0203).target is none
+  expect table.translate(2, 0x40_0203) == fault(1)
+}
+
+test "a block maps its pages in order, from any physical page" {
+  extent = each(Extent.block_2m, :block_1g)
+  var image = Image(["a"])
+  image.map(0, 3 * extent.pages, 1001, extent)
+  table = Table.load(image.bytes())
+  offset = each(0, 1, 300, extent.pages - 1)
+  expect table.translate(0, 3 * extent.pages + offset)
+    == mapped(1001 + offset, extent.pages - offset)
+  expect table.translate(0, 2 * extent.pages + offset) == fault(extent.pages - offset)
+  expect table.translate(0, 4 * extent.pages + offset) == fault(extent.pages - offset)
+}
+
+test "a transfer needs its right in every entry on its path" {
+  (top, middle, leaf) = (u64(each(0..4)), u64(each(0..4)), u64(each(0..4)))
+  var image = Image(["a"])
+  image.map(0, 0, 9, rights: leaf)
+  image.tables[0][0] = entry(1, top)
+  image.tables[1][0] = entry(2, middle)
+
+  can_read = [top, middle, leaf].all(bits => bits & read_bit != 0)
+  can_write = [top, middle, leaf].all(bits => bits & write_bit != 0)
+  expected: Rights? = match (can_read, can_write) {
+    (true, true) => :read_write
+    (true, false) => :read_only
+    (false, true) => :write_only
+    (false, false) => none
+  }
+
+  expect Table.load(image.bytes()).translate(0, 0).target?.rights == expected
 }

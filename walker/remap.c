@@ -187,3 +187,24 @@ bool remap_load(Remap *remap, const uint8_t *image, size_t size, RemapError *err
   };
   return check_names(remap, error) && check_trees(remap, error);
 }
+
+// Translating
+
+RemapTranslation remap_translate(const Remap *remap, uint32_t domain, uint64_t device_page) {
+  if (domain >= remap->domain_count || device_page >= pages_per_entry(TOP_LEVEL + 1)) {
+    return (RemapTranslation){.page_count = 1};
+  }
+
+  uint64_t table = top_table(remap, domain);
+  unsigned rights = RIGHTS;
+  for (int level = TOP_LEVEL;; level--) {
+    uint64_t pages = pages_per_entry(level), offset = device_page % pages;
+    uint64_t entry = entry_at(remap, table, device_page / pages % TABLE_ENTRIES);
+    rights &= entry;
+    if (!rights) return (RemapTranslation){.page_count = pages - offset};
+    if (maps_memory(entry, level)) {
+      return (RemapTranslation){rights, entry_number(entry) + offset, pages - offset};
+    }
+    table = entry_number(entry);
+  }
+}

@@ -47,4 +47,13 @@ bool remap_load(Remap *remap, const uint8_t *image, size_t size, RemapError *err
 // Writes a domain's name as a C string.
 void remap_domain_name(const Remap *remap, uint32_t domain, char name[REMAP_NAME_BYTES + 1]);
 
+typedef struct {
+  unsigned rights;         // REMAP_READ and REMAP_WRITE. With neither, a transfer faults.
+  uint64_t physical_page;  // Only meaningful if there are rights.
+  uint64_t page_count;     // The same entry decides this many pages, starting with this one.
+} RemapTranslation;
+
+// Translates a device address's page number. An unknown domain or a page past 39 bits faults.
+RemapTranslation remap_translate(const Remap *remap, uint32_t domain, uint64_t device_page);
+
 #endif
