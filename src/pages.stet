@@ -15,4 +15,21 @@ pub type DevicePage = Int where 0 <= it < device_pages
 // A physical page, or the end of a range of them.
 pub type Page = Int where 0 <= it <= max_physical_pages
 
+// The physical pages from `first` up to, but not including, `end`. It can't be empty or wrap.
+pub data PageRange { first: Page, end: Page } where first < end
+
+// Returns none if there are no pages, or if they would run past `top`.
+pub fn PageRange.below(top: Page, first: Page, count: Int) -> PageRange? {
+  claim (result is not none) == (count > 0 and first + count <= top)
+  claim if result is some(range) { range.first == first and range.end == first + count }
+
+  if count <= 0 or count > top - first { return none }
+  PageRange { first, end: first + count }
+}
+
 pub type Rights = read_only | write_only | read_write
+
+// What one entry gives a domain: a single page, or a whole block. Its device pages start at
+// `device_page`, and lead to the physical ones in order.
+pub data Mapping { domain: Domain, device_page: DevicePage, pages: PageRange, rights: Rights }
+  where device_page + (pages.end - pages.first) <= device_pages

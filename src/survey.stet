@@ -1,0 +1,78 @@
+// Finds all that a table maps, by asking the walker about the whole of each domain's address space.
+// Nothing else reads the image, so the verifier can't understand it differently from the boot
+// loader.
+import ./pages { DevicePage, Domain, Mapping, Page, PageRange, device_pages }
+import ./walker { Table, Translation }
+
+// The walker gave an answer that no table can have, so it has a bug.
+pub data WalkerFault { domain: Domain, device_page: DevicePage }
+
+// Some answer so far says what this device page translates to.
+pub spec fn was_covered(domain: Int, page: Int) -> Bool {
+  any Table.translate(_, asked, first) returned answer {
+    asked == domain and first <= page < first + answer.page_count
+  }
+}
+
+pub spec fn is_answer(mapping: Mapping, domain: Int, first: Int, answer: Translation) -> Bool {
+  answer.target is some(target)
+    and mapping.domain == domain
+    and mapping.device_page == first
+    and mapping.pages.first == target.page
+    and mapping.pages.end == target.page + answer.page_count
+    and mapping.rights == target.rights
+}
+
+// Each answer so far that maps anything is in the list.
+pub spec fn has_every_answer(mappings: [Mapping]) -> Bool {
+  every Table.translate(_, domain, first) returned answer {
+    answer.target is none or any mapping in mappings { is_answer(mapping, domain, first, answer) }
+  }
+}
+
+pub fn mappings(table: Table, domain_count: Domain, top: Page) -> List<Mapping> {
+  // No device address is skipped, and no mapping is lost.
+  claim if succeeds {
+    every domain in 0..Int(domain_count) {
+      every page in 0..device_pages { was_covered(domain, page) }
+    }
+  }
+
+  claim if succeeds { has_every_answer(result) }
+
+  // No mapping runs past the top of the physical space.
+  claim if succeeds {
+    every mapping in result { mapping.domain < domain_count and mapping.pages.end <= top }
+  }
+
+  var found = List<Mapping>()
+  for domain in 0..domain_count {
+    invariant every done in 0..Int(domain) {
+      every page in 0..device_pages { was_covered(done, page) }
+    }
+
+    invariant has_every_answer(found)
+
+    var device_page = 0
+    while device_page < device_pages {
+      invariant every done in 0..Int(domain) {
+        every page in 0..device_pages { was_covered(done, page) }
+      }
+
+      invariant every page in 0..device_page { was_covered(domain, page) }
+      invariant has_every_answer(found)
+
+      answer = table.translate(domain, device_page)
+      fault = WalkerFault { domain, device_page }
+      if answer.page_count > device_pages - device_page { fail fault }
+      if answer.target is some(target) {
+        range = PageRange.below(top, target.page, answer.page_count) else fail fault
+        found.push(Mapping { domain, device_page, pages: range, rights: target.rights })
+      }
+
+      device_page += answer.page_count
+    }
+  }
+
+  found
+}

@@ -1,0 +1,42 @@
+import ./images { Image, read_bit, write_bit }
+import ./walker { Target }
+
+fn mapping(
+  domain: Domain,
+  device_page: DevicePage,
+  first: Page,
+  end: Page,
+  rights: pages.Rights,
+) -> Mapping {
+  Mapping { domain, device_page, pages: PageRange { first, end }, rights }
+}
+
+test "each entry that maps memory becomes one mapping" {
+  var image = Image(["a", "idle", "b"])
+  image.map(0, 0, 7)
+  image.map(0, 511, 7, rights: read_bit)
+  image.map(0, 512, 100, :block_2m, write_bit)
+  image.map(0, 1024, 8, rights: 0)
+  image.map(2, device_pages - 262_144, 786_432, :block_1g)
+
+  expect mappings(Table.load(image.bytes()), 3, 1 << 20) == [
+    mapping(0, 0, 7, 8, :read_write),
+    mapping(0, 511, 7, 8, :read_only),
+    mapping(0, 512, 100, 612, :write_only),
+    mapping(2, device_pages - 262_144, 786_432, 1 << 20, :read_write),
+  ]
+}
+
+test "a walker that maps past the top of the physical space isn't believed" {
+  table = Table.load(Image(["a"]).bytes())
+  target = Target { page: (1 << 20) - 511, rights: :read_only }
+  Table.translate.answer_next(Translation { target, page_count: 512 })
+  expect mappings(table, 1, 1 << 20) fails WalkerFault { domain: 0, device_page: 0 }
+}
+
+test "a walker that answers for more than a device can address isn't believed" {
+  table = Table.load(Image(["a"]).bytes())
+  Table.translate.answer_next(Translation { target: none, page_count: 1 })
+  Table.translate.answer_next(Translation { target: none, page_count: device_pages })
+  expect mappings(table, 1, 1 << 20) fails WalkerFault { domain: 0, device_page: 1 }
+}
