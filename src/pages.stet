@@ -1,6 +1,8 @@
 // The units that the walker, the declarations and the checker share. Addresses are kept as page
 // numbers, since a translation never changes the offset within a page.
 
+pub const page_bytes = 4096
+
 // Three levels of 512 entries.
 pub const device_pages = 1 << 27
 

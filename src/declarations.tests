@@ -1,0 +1,66 @@
+const names: List<Text> = ["camera", "dsp", "net"]
+const top = 1 << 20
+
+fn problem_in(line: Str) -> Problem? {
+  _ = parse(line, names, top) catch e { return e.problem }
+  none
+}
+
+test "lines are read in order, without comments and blank lines" {
+  text = "# rings\n\ncamera dsp 0x8000A000 4 read-write  # out\r\n \tnet\tcamera 0x0 1 read-only"
+  expect parse(text, names, top) == [
+    Declaration {
+      domain: 0,
+      partner: 1,
+      pages: PageRange { first: 0x8000a, end: 0x8000e },
+      mode: :read_write,
+    },
+    Declaration { domain: 2, partner: 0, pages: PageRange { first: 0, end: 1 }, mode: :read_only },
+  ]
+
+  expect parse("", names, top).is_empty()
+}
+
+test "a mistake is reported with its line" {
+  expect parse("# one\n\ncamera dsp\n", names, top) fails BadLine {
+    line_number: 3,
+    problem: :bad_shape,
+  }
+}
+
+test problem_in {
+  "camera dsp 0x1000 1"               => :bad_shape
+  "camera dsp 0x1000 1 read-only too" => :bad_shape
+  "Camera dsp 0x1000 1 read-only"     => :unknown_domain
+  "camera gpu 0x1000 1 read-only"     => :unknown_partner
+  "dsp dsp 0x1000 1 read-only"        => :own_partner
+  "camera dsp 4096 1 read-only"       => :bad_address
+  "camera dsp 0x 1 read-only"         => :bad_address
+  "camera dsp 0x-1000 1 read-only"    => :bad_address
+  "camera dsp 0x1800 1 read-only"     => :unaligned
+  "camera dsp 0x1000 0 read-only"     => :bad_count
+  "camera dsp 0x1000 -1 read-only"    => :bad_count
+  "camera dsp 0x1000 0x10 read-only"  => :bad_count
+  "camera dsp 0x1000 1 rw"            => :bad_mode
+}
+
+test "a range may end at the top of the physical space, but not past it" {
+  expect problem_in("camera dsp {each("0xfffff000 1", "0x0 1048576")} read-only") is none
+
+  range = each(
+    "0xfffff000 2",
+    "0x100000000 1",
+    "0x7ffffffffffff000 1",
+    "0xfffffffffffff000 2",
+    "0x1000 9223372036854775807",
+    "0x1000 18446744073709551617",
+  )
+
+  expect problem_in("camera dsp {range} read-only") == :past_top
+}
+
+test "a declaration that's written out reads back" (first: u16, extra: u16, mode: Mode) {
+  line = "net dsp 0x{(Int(first) * 4096).hex(1)} {Int(extra) + 1} {mode.word}"
+  range = PageRange { first, end: Int(first) + extra + 1 }
+  expect parse(line, names, top) == [Declaration { domain: 2, partner: 1, pages: range, mode }]
+}
