@@ -1,0 +1,63 @@
+// A set of physical pages that can say, in one search, how far a run of its pages goes.
+import ./pages { Page, PageRange }
+
+pub type PageSet { runs: List<PageRange> }
+  // The runs are in order, with a gap between any two.
+  claim are_apart(@runs)
+
+spec fn are_apart(runs: [PageRange]) -> Bool {
+  every j in 0..runs.size {
+    every i in 0..j { runs[i].end < runs[j].first }
+  }
+}
+
+pub spec fn any_has(ranges: [PageRange], page: Int) -> Bool {
+  any range in ranges { range.has(page) }
+}
+
+pub spec fn PageSet.has(self, page: Int) -> Bool { any_has(@runs, page) }
+
+// The ranges may overlap, and be in any order.
+pub fn PageSet.of(ranges: [PageRange]) -> PageSet {
+  claim every page: Page { result.has(page) == any_has(ranges, page) }
+
+  var sorted = copy ranges
+  sorted.sort_by_int(range => range.first)
+
+  var runs = List<PageRange>()
+  for at, range in sorted {
+    invariant are_apart(runs)
+    invariant every run in runs {
+      every later in at..sorted.size { run.first <= sorted[later].first }
+    }
+
+    invariant every page: Page { any_has(runs, page) == any_has(sorted[..at], page) }
+
+    append(edit runs, range)
+  }
+
+  PageSet { runs }
+}
+
+fn append(edit runs: List<PageRange>, range: PageRange) {
+  proved require are_apart(runs), every run in runs { run.first <= range.first }
+  claim are_apart(runs), every run in runs { run.first <= range.first }
+  claim every page: Page {
+    any_has(runs, page) == (any_has(old runs, page) or range.has(page))
+  }
+
+  if runs.last() is some(last) and range.first <= last.end {
+    runs[runs.size - 1] = PageRange { first: last.first, end: max(last.end, range.end) }
+  } else {
+    runs.push(range)
+  }
+}
+
+// Returns the first page from `start` on that isn't in the set.
+pub fn PageSet.next_missing(self, start: Page) -> Page {
+  claim result >= start and not @has(result)
+  claim every page in start..result { @has(page) }
+
+  at = @runs.partition_point(run => run.end <= start)
+  if @runs.get(at) is some(run) and run.first <= start { run.end } else { start }
+}
