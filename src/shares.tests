@@ -1,0 +1,17 @@
+fn declared(domain: Domain, partner: Domain, first: Page, end: Page, mode: Mode) -> Declaration {
+  Declaration { domain, partner, pages: PageRange { first, end }, mode }
+}
+
+test "a declaration only speaks for its own domain, to its own partner" {
+  shares = Shares([declared(0, 1, 10, 20, :read_write)])
+  mode = each(Mode.all)
+  expect shares.next_undeclared(Consent { domain: 0, partner: 1, mode }, 10) == 20
+  expect shares.next_undeclared(Consent { domain: 1, partner: 0, mode }, 10) == 10
+  expect shares.next_undeclared(Consent { domain: 0, partner: 2, mode }, 10) == 10
+}
+
+test "declarations add up, but a read-only one adds nothing for writing" {
+  shares = Shares([declared(0, 1, 12, 30, :read_only), declared(0, 1, 10, 15, :read_write)])
+  expect shares.next_undeclared(Consent { domain: 0, partner: 1, mode: :read_only }, 10) == 30
+  expect shares.next_undeclared(Consent { domain: 0, partner: 1, mode: :read_write }, 10) == 15
+}
