@@ -1,4 +1,6 @@
 // Finds a physical page that two domains reach without sharing it.
+part guarantees
+
 import ./declarations { Declaration, Mode }
 import ./pages { DevicePage, Domain, Mapping, Page, PageRange, Rights }
 import ./scan { is_shared }
