@@ -1,0 +1,60 @@
+// Runs the whole check on a loaded table, and has the walker confirm any alias that it finds.
+import ./aliases { Access, Alias, is_forbidden, is_isolated }
+import ./pages { Domain, Page, device_pages }
+import ./shares { Shares }
+import ./survey { WalkerFault, has_every_answer, was_covered }
+import ./walker { Table }
+
+pub type Verdict = isolated(mapping_count: Size) | aliased(Alias)
+
+// The walker was asked about this very address, and gave this page and these rights.
+spec fn was_translated(access: Access, page: Page) -> Bool {
+  any Table.translate(_, domain, device_page) returned answer {
+    domain == access.domain
+      and device_page == access.device_page
+      and answer.target is some(target)
+      and target.page == page
+      and target.rights == access.rights
+  }
+}
+
+pub fn verify(table: Table, shares: Shares) -> Verdict {
+  // A table only passes if every address of every domain was covered, and all that the walker
+  // mapped is isolated.
+  claim if succeeds and result is :isolated(_) {
+    any Table.domain_names returned names {
+      every domain in 0..names.size {
+        every page in 0..device_pages { was_covered(domain, page) }
+      }
+    }
+  }
+
+  claim if succeeds and result is :isolated(_) {
+    any survey.mappings returned found {
+      has_every_answer(found) and is_isolated(shares.declarations, found)
+    }
+  }
+
+  // A reported alias is real.
+  claim if succeeds and result is :aliased(alias) {
+    is_forbidden(shares.declarations, alias)
+      and was_translated(alias.first, alias.page)
+      and was_translated(alias.second, alias.page)
+  }
+
+  mappings = survey.mappings(table, Domain(table.domain_names().size), table.physical_pages())
+  alias = aliases.find(mappings, shares) else return :isolated(mappings.size)
+  confirm(table, alias.first, alias.page)
+  confirm(table, alias.second, alias.page)
+  :aliased(alias)
+}
+
+// An address inside a block was worked out from the block's start, so ask about the address itself.
+fn confirm(table: Table, access: Access, page: Page) {
+  claim if succeeds { was_translated(access, page) }
+
+  answer = table.translate(access.domain, access.device_page)
+  if answer.target != (walker.Target { page, rights: access.rights }) {
+    fail WalkerFault { domain: access.domain, device_page: access.device_page }
+  }
+}

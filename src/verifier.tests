@@ -1,0 +1,127 @@
+import ./declarations { Declaration, Mode }
+import ./images { Image }
+import ./pages { PageRange, Rights }
+import ./walker { Target, Translation }
+
+test "an alias deep inside two overlapping blocks is confirmed by the walker" {
+  var image = Image(["a", "b"])
+  image.map(0, 262_144, 1000, :block_1g)
+  image.map(1, 512, 263_143, :block_2m)
+  expect verify(Table.load(image.bytes()), Shares([])) == :aliased(Alias {
+    page: 263_143,
+    first: Access { domain: 0, device_page: 524_287, rights: :read_write },
+    second: Access { domain: 1, device_page: 512, rights: :read_write },
+  })
+}
+
+test "two domains that use the same table alias its pages, with the rights on their own paths" {
+  var image = Image(["a", "b"])
+  image.map(0, 3, 70)
+  image.tables[1][1] = images.entry(2, images.read_bit)
+  expect verify(Table.load(image.bytes()), Shares([])) == :aliased(Alias {
+    page: 70,
+    first: Access { domain: 0, device_page: 3, rights: :read_write },
+    second: Access { domain: 1, device_page: 262_147, rights: :read_only },
+  })
+}
+
+test "an alias that the walker doesn't confirm isn't reported" {
+  table = Table.load(Image(["a", "b"]).bytes())
+  target = Target { page: 5, rights: :read_write }
+  for _ in 0..2 {
+    Table.translate.answer_next(Translation { target, page_count: 1 })
+    Table.translate.answer_next(Translation { target: none, page_count: device_pages - 1 })
+  }
+
+  Table.translate.answer_next(Translation { target, page_count: 1 })
+  second_answer: Target? =
+    each(none, Target { ..target, page: 6 }, Target { ..target, rights: :read_only })
+  Table.translate.answer_next(Translation { target: second_answer, page_count: 1 })
+  expect verify(table, Shares([])) fails WalkerFault { domain: 1, device_page: 0 }
+}
+
+// Small worlds, whose entries and declarations often overlap, or miss by one page.
+
+const edges = [0, 1, 2, 511, 512, 513, 514, 1023, 1024, 1025]
+
+type Edge = Int where 0 <= it < 10
+type Who = Int where 0 <= it < 3
+type Bits = u64 where it < 4
+type Slot = Int where 0 <= it < 2
+data Entry { who: Who, is_block: Bool, slot: Slot, start: Edge, bits: Bits }
+data Line { who: Who, to_next: Bool, from: Edge, to: Edge, mode: Mode, is_returned: Bool }
+type Entries = List<Entry> where it.size <= 8
+
+fn image_of(entries: [Entry]) -> Image {
+  var image = Image(["a", "b", "c"])
+  for entry in entries {
+    if entry.is_block {
+      image.map(entry.who, 512 * (entry.slot + 1), edges[entry.start], :block_2m, entry.bits)
+    } else {
+      image.map(entry.who, entry.slot, edges[entry.start], :page, entry.bits)
+    }
+  }
+
+  image
+}
+
+fn declarations_of(lines: [Line]) -> List<Declaration> {
+  var all = List<Declaration>()
+  for line in lines {
+    (domain, partner) =
+      (Domain(line.who), Domain((line.who + if line.to_next { 1 } else { 2 }) % 3))
+    range = PageRange {
+      first: edges[min(line.from, line.to)],
+      end: edges[max(line.from, line.to)] + 1,
+    }
+
+    all.push(Declaration { domain, partner, pages: range, mode: line.mode })
+    if line.is_returned {
+      all.push(Declaration { domain: partner, partner: domain, pages: range, mode: line.mode })
+    }
+  }
+
+  all
+}
+
+// The spec's rule, applied to a walk that translates each device page by itself.
+fn escaped_pages(table: Table, declared: [Declaration]) -> Set<Int> {
+  var users = Map<Int, List<(Domain, Rights)>>()
+  for domain in 0..Domain(3) {
+    for device_page in 0..1536 {
+      if table.translate(domain, device_page).target is some(target) {
+        users.get_or_insert(target.page, []).push((domain, target.rights))
+      }
+    }
+  }
+
+  var escaped = Set<Int>()
+  for page, page_users in users {
+    for (a, a_rights) in page_users {
+      for (b, b_rights) in page_users {
+        is_written = a_rights != :read_only or b_rights != :read_only
+        is_licensed = declared.any(line => {
+          line.domain == a
+            and line.partner == b
+            and line.pages.first <= page < line.pages.end
+            and not (is_written and line.mode == :read_only)
+        })
+
+        if a != b and not is_licensed { escaped.add(page) }
+      }
+    }
+  }
+
+  escaped
+}
+
+test "the verdict is that of a page-by-page walk" (entries: Entries, lines: List<Line>) {
+  set_time_limit(120s)
+  table = Table.load(image_of(entries).bytes())
+  declared = declarations_of(lines)
+  escaped = escaped_pages(table, declared)
+  match verify(table, Shares(declared)) {
+    :isolated(_) => expect escaped.is_empty()
+    :aliased(alias) => expect escaped.has(alias.page)
+  }
+}
