@@ -44,6 +44,11 @@ fn run(options: Options) -> u8 {
   // A firmware build goes by the exit code, which is 0 just when the verifier passed the table.
   claim if succeeds { (result == 0) == (verifier.verify returned :isolated(_)) }
 
+  // Declarations are held to this table's own physical space.
+  claim before declarations.parse(_, _, top) {
+    any Table.physical_pages returned size { size == top }
+  }
+
   table = load_table(options.image)
   names = table.domain_names()
   shared = load_shares(options.shares, names, table.physical_pages())

@@ -42,6 +42,11 @@ pub fn verify(table: Table, shares: Shares) -> Verdict {
       and was_translated(alias.second, alias.page)
   }
 
+  // Mappings are held to this table's own physical space.
+  claim before survey.mappings(_, _, top) {
+    any Table.physical_pages returned size { size == top }
+  }
+
   mappings = survey.mappings(table, Domain(table.domain_names().size), table.physical_pages())
   alias = aliases.find(mappings, shares) else return :isolated(mappings.size)
   confirm(table, alias.first, alias.page)

@@ -1,29 +1,33 @@
 #!/bin/sh
 # Tests the output and exit codes of the built program, $PROGRAM. It runs in an empty folder.
 set -eu
+. "$(dirname "$0")/helpers.sh"
 
-# Runs a command, saves what it prints in the files out and err, and checks its exit code.
-expect_exit() {
-  expected_code=$1
-  shift
-  code=0
-  "$@" > out 2> err || code=$?
-  if [ "$code" != "$expected_code" ]; then
-    echo "$*: expected exit code $expected_code, but got $code: $(cat err)"
-    exit 1
-  fi
-}
+build_image < "$example/instrument.layout" > image
+cp "$example/instrument.shares" shares
+expect_verdict 0 image shares <<END
+isolated: no page escapes its owner (3 domains, 7 mappings)
+END
 
-expect_text() {
-  grep -qF -- "$2" "$1" || { echo "expected '$2' in $1, but got: $(cat "$1")"; exit 1; }
-}
+sed '/^dsp/s/read-write/read-only/' shares > narrow
+expect_verdict 1 image narrow <<END
+alias: two domains reach the physical page at 0x80003000
+  camera reads and writes it at device address 0x203000, and shares it read-write with dsp
+  dsp reads and writes it at device address 0x5000, and shares it read-only with camera
+END
+
+echo 'a 0x0 0xffffe01000 2m r' | build_image > wraps
+expect_verdict 2 wraps shares <<END
+dma-verify: wraps: in a, entry 0 of table 1 runs past the top of the physical space
+END
 
 : > empty
-expect_exit 2 "$PROGRAM" empty empty
-expect_text err "it isn't a remapping table image"
+expect_verdict 2 empty empty <<END
+dma-verify: empty: it isn't a remapping table image
+END
 
-expect_exit 2 "$PROGRAM" missing empty
-expect_text err 'no such file or folder'
+expect_verdict 2 missing empty <<END
+dma-verify: "missing": no such file or folder
+END
 
-expect_exit 0 "$PROGRAM" --help
-expect_text out usage
+"$PROGRAM" --help | grep -q usage

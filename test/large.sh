@@ -1,0 +1,32 @@
+#!/bin/sh
+# Runs the built program on tables that would take hours to check by pages or by pairs.
+set -eu
+. "$(dirname "$0")/helpers.sh"
+
+# Prints each argument once for every i below a count, as a Python f-string.
+repeat() {
+  python3 -c '
+import sys
+for line in sys.argv[2:]:
+    print("\n".join(eval(f"[f{line!r} for i in range({sys.argv[1]})]")))' "$@"
+}
+
+# Two whole address spaces of 1 GiB blocks, offset by a page, and shared but for one page.
+repeat 512 'a {i << 30:#x} {i << 30:#x} 1g rw' 'b {i << 30:#x} {(i << 30) + 4096:#x} 1g rw' |
+  build_image > blocks
+printf 'a b 0x0 134217728 read-write\nb a 0x0 134217727 read-write\n' > shares
+expect_verdict 1 blocks shares <<END
+alias: two domains reach the physical page at 0x7ffffff000
+  a reads and writes it at device address 0x7ffffff000, and shares it read-write with b
+  b reads and writes it at device address 0x7fffffe000, and doesn't share it with a
+END
+
+# Two domains that each map one scratch page at 100,000 addresses, and then share 100,000 more
+# pages, with a declaration for each.
+repeat 100000 'a {i << 12:#x} 0x0 4k r' 'b {i << 12:#x} 0x0 4k r' \
+  'a {(1 << 30) + (i << 12):#x} {(i + 1) << 13:#x} 4k rw' \
+  'b {(1 << 30) + (i << 12):#x} {(i + 1) << 13:#x} 4k r' | build_image > pages
+repeat 100001 'a b {i << 13:#x} 1 read-write' 'b a {i << 13:#x} 1 read-write' > shares
+expect_verdict 0 pages shares <<END
+isolated: no page escapes its owner (2 domains, 400,000 mappings)
+END
