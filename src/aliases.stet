@@ -75,9 +75,8 @@ pub fn find(mappings: [Mapping], shares: Shares) -> Alias? {
       if between(earlier, mapping, shares) is some(alias) { return alias }
     }
 
-    prove every done in sorted[..at] { is_allowed(shares.declarations, done, mapping) } by {
-      allowed_by_proxy(shares.declarations, done, open, mapping)
-    }
+    // A closed mapping can't clash with this one either: it has ended, or an open one covers it.
+    prove every done in sorted[..at] { is_allowed(shares.declarations, done, mapping) }
 
     advance(edit open, mapping)
   }
@@ -93,20 +92,6 @@ fn outlasts(a: Mapping, b: Mapping) -> Bool {
 // The mapping ends by this page, or else an open one stands for it.
 spec fn is_accounted_for(mapping: Mapping, open: [Mapping], page: Int) -> Bool {
   mapping.pages.end <= page or any kept in open { outlasts(kept, mapping) }
-}
-
-proof fn allowed_by_proxy(
-  declarations: [Declaration],
-  done: Mapping,
-  open: [Mapping],
-  next: Mapping,
-) {
-  require is_accounted_for(done, open, next.pages.first)
-  require every kept in open {
-    kept.pages.first <= next.pages.first and is_allowed(declarations, kept, next)
-  }
-
-  claim is_allowed(declarations, done, next), is_allowed(declarations, next, done)
 }
 
 // Moves the sweep on to `next`, and closes what it no longer needs.

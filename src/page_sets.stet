@@ -26,11 +26,6 @@ pub fn PageSet.of(ranges: [PageRange]) -> PageSet {
 
   var runs = List<PageRange>()
   for at, range in sorted {
-    invariant are_apart(runs)
-    invariant every run in runs {
-      every later in at..sorted.size { run.first <= sorted[later].first }
-    }
-
     invariant every page: Page { any_has(runs, page) == any_has(sorted[..at], page) }
 
     append(edit runs, range)

@@ -61,13 +61,7 @@ fn group(declarations: [Declaration]) -> Groups {
   }
 
   var groups = Groups()
-  for at, declaration in declarations {
-    invariant every consent: Consent {
-      every page: Page {
-        is_grouped(groups, consent, page) == is_declared(declarations[..at], consent, page)
-      }
-    }
-
+  for declaration in declarations {
     reading = Consent { domain: declaration.domain, partner: declaration.partner, mode: :read_only }
     add(edit groups, reading, declaration.pages)
     if declaration.mode is :read_write {

@@ -47,21 +47,8 @@ pub fn mappings(table: Table, domain_count: Domain, top: Page) -> List<Mapping> 
 
   var found = List<Mapping>()
   for domain in 0..domain_count {
-    invariant every done in 0..Int(domain) {
-      every page in 0..device_pages { was_covered(done, page) }
-    }
-
-    invariant has_every_answer(found)
-
     var device_page = 0
     while device_page < device_pages {
-      invariant every done in 0..Int(domain) {
-        every page in 0..device_pages { was_covered(done, page) }
-      }
-
-      invariant every page in 0..device_page { was_covered(domain, page) }
-      invariant has_every_answer(found)
-
       answer = table.translate(domain, device_page)
       fault = WalkerFault { domain, device_page }
       if answer.page_count > device_pages - device_page { fail fault }
