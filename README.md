@@ -37,7 +37,7 @@ The mode is `read-only` or `read-write`. If either domain can write a page, both
 ## What's proved
 These hold for any answers from the walker and any list of declarations.
 - A table passes only after the walker's answers have covered every device address of every domain,
-  and the check has had every mapping among them. A check exits with 0 just when the table passes.
+  and the check has had every mapping among them.
 - In a table that passes, two domains reach the same page only if each declares it to the other. If
   either can write it, both declare it `read-write`.
 - The search finds an alias just when there's one, so it never objects to sharing that's allowed.
@@ -52,4 +52,5 @@ page and those rights. It's proved that no report skips this.
 ## What's only tested
 - The C walker. With each translation it says how many pages the same entry decides, and the
   verifier takes its word for that. Tests compare the verdict with a walk that asks about each page.
-- Reading the files, turning the lines of the shares into declarations, and wording the verdict.
+- Reading the files, turning the lines of the shares into declarations, and reporting the verdict
+  in words and by the exit code.
