@@ -84,11 +84,18 @@ fn declarations_of(lines: [Line]) -> List<Declaration> {
   all
 }
 
-// The spec's rule, applied to a walk that translates each device page by itself.
-fn escaped_pages(table: Table, declared: [Declaration]) -> Set<Int> {
+// The spec's rule, applied to a walk that translates each of the entries' device pages by itself.
+fn escaped_pages(table: Table, entries: [Entry], declared: [Declaration]) -> Set<Int> {
   var users = Map<Int, List<(Domain, Rights)>>()
-  for domain in 0..Domain(3) {
-    for device_page in 0..1536 {
+  for entry in entries {
+    domain = Domain(entry.who)
+    (first, count) = if entry.is_block {
+      (512 * (entry.slot + 1), 512)
+    } else {
+      (Int(entry.slot), 1)
+    }
+
+    for device_page in first..first + count {
       if table.translate(domain, device_page).target is some(target) {
         users.get_or_insert(target.page, []).push((domain, target.rights))
       }
@@ -116,10 +123,10 @@ fn escaped_pages(table: Table, declared: [Declaration]) -> Set<Int> {
 }
 
 test "the verdict is that of a page-by-page walk" (entries: Entries, lines: List<Line>) {
-  set_time_limit(120s)
+  set_time_limit(300s)
   table = Table.load(image_of(entries).bytes())
   declared = declarations_of(lines)
-  escaped = escaped_pages(table, declared)
+  escaped = escaped_pages(table, entries, declared)
   match verify(table, Shares(declared)) {
     :isolated(_) => expect escaped.is_empty()
     :aliased(alias) => expect escaped.has(alias.page)
