@@ -1,5 +1,7 @@
 // These tests call the real C walker.
 import ./images { Extent, Image, block_bit, both_bits, entry, read_bit, write_bit }
+import ./model { Model }
+import ./trees { Entries, Route }
 
 fn refusal(bytes: [u8]) -> Text? {
   _ = Table.load(bytes) catch e { return e.message }
@@ -145,4 +147,42 @@ test "a transfer needs its right in every entry on its path" {
   }
 
   expect Table.load(image.bytes()).translate(0, 0).target?.rights == expected
+}
+
+// The answer has to be true of every page that it speaks for, whether or not they're mapped.
+fn expect_true_answer(table: Table, model: Model, domain: Domain, page: DevicePage) {
+  answer = table.translate(domain, page)
+  expect page + answer.page_count <= pages.device_pages
+
+  found = model.mappings_at(domain, page, page + answer.page_count)
+  if found.first() is some(mapping) {
+    expect mapping.device_page <= page
+    physical_page = mapping.pages.first + (page - mapping.device_page)
+    expect answer == mapped(physical_page, mapping.pages.end - physical_page, mapping.rights)
+  } else {
+    expect answer.target is none
+  }
+}
+
+test "each answer agrees with a second reader of the image" (
+  entries: Entries,
+  anywhere: DevicePage,
+) {
+  bytes = trees.image_of(entries).bytes()
+  model = Model.read(bytes) else {
+    expect refusal(bytes) is not none
+    return
+  }
+
+  table = Table.load(bytes)
+  for domain in Domain(0)..3 {
+    expect_true_answer(table, model, domain, anywhere)
+    for top in trees.Slot.all {
+      for middle in trees.Slot.all {
+        for leaf in trees.Slot.all {
+          expect_true_answer(table, model, domain, Route { top, middle, leaf }.device_page())
+        }
+      }
+    }
+  }
 }
