@@ -1,4 +1,6 @@
 import ./images { Image, read_bit, write_bit }
+import ./model { Model }
+import ./trees
 import ./walker { Target }
 
 fn mapping(
@@ -39,4 +41,25 @@ test "a walker that answers for more than a device can address isn't believed" {
   Table.translate.answer_next(Translation { target: none, page_count: 1 })
   Table.translate.answer_next(Translation { target: none, page_count: device_pages })
   expect mappings(table, 1, 1 << 20) fails WalkerFault { domain: 0, device_page: 1 }
+}
+
+test "the mappings of a tree are the model's" (entries: trees.Entries) {
+  set_time_limit(300s)
+  image = trees.image_of(entries).bytes()
+  model = Model.read(image) else return
+  expect mappings(Table.load(image), 3, 1 << 20) == model.mappings
+}
+
+test "an entry is found in every slot of a table, with or without neighbors" {
+  extent = each(images.Extent.all)
+  (start, stride) = each((0, 1), (0, 2), (1, 2))
+  var image = Image(["a"]), expected = List<Mapping>()
+  for slot in 0..512 {
+    if slot % stride != start { continue }
+    device_page = device_pages - (512 - slot) * extent.pages
+    image.map(0, device_page, slot, extent)
+    expected.push(mapping(0, device_page, slot, slot + extent.pages, :read_write))
+  }
+
+  expect mappings(Table.load(image.bytes()), 1, 1 << 20) == expected
 }
