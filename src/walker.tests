@@ -1,7 +1,8 @@
 // These tests call the real C walker.
+import ./damage
 import ./images { Extent, Image, block_bit, both_bits, entry, read_bit, write_bit }
 import ./model { Model }
-import ./trees { Entries, Route }
+import ./trees { Entries, Route, Slot }
 
 fn refusal(bytes: [u8]) -> Text? {
   _ = Table.load(bytes) catch e { return e.message }
@@ -164,25 +165,46 @@ fn expect_true_answer(table: Table, model: Model, domain: Domain, page: DevicePa
   }
 }
 
-test "each answer agrees with a second reader of the image" (
-  entries: Entries,
-  anywhere: DevicePage,
-) {
-  bytes = trees.image_of(entries).bytes()
-  model = Model.read(bytes) else {
-    expect refusal(bytes) is not none
+fn expect_same_as_model(image: [u8], device_pages: [DevicePage]) {
+  model = Model.read(image) else {
+    expect refusal(image) is not none
     return
   }
 
-  table = Table.load(bytes)
-  for domain in Domain(0)..3 {
-    expect_true_answer(table, model, domain, anywhere)
-    for top in trees.Slot.all {
-      for middle in trees.Slot.all {
-        for leaf in trees.Slot.all {
-          expect_true_answer(table, model, domain, Route { top, middle, leaf }.device_page())
-        }
-      }
+  table = Table.load(image)
+  expect table.domain_names() == model.names
+  expect table.physical_pages() == model.physical_pages
+  for domain in 0..Domain(model.names.size) {
+    for page in device_pages { expect_true_answer(table, model, domain, page) }
+  }
+}
+
+// The device page of every route through these slots.
+fn pages_through(slots: [Slot]) -> List<DevicePage> {
+  var found = List<DevicePage>()
+  for top in slots {
+    for middle in slots {
+      for leaf in slots { found.push(Route { top, middle, leaf }.device_page()) }
+    }
+  }
+
+  found
+}
+
+test "each answer about a tree agrees with the model" (entries: Entries, anywhere: DevicePage) {
+  expect_same_as_model(trees.image_of(entries).bytes(), pages_through(Slot.all) + [anywhere])
+}
+
+test "an image with any one bit flipped is refused or read just as the model says" {
+  set_time_limit(120s)
+  var image = damage.sound_image()
+  device_pages = pages_through([:first, :second])
+  for place in 0..damage.place_count {
+    at = damage.offset_of(place)
+    for bit in 0..8 {
+      image[at] ^= u8(1) << bit
+      expect_same_as_model(image, device_pages)
+      image[at] ^= u8(1) << bit
     }
   }
 }
