@@ -11,3 +11,10 @@ expect_verdict() {
   diff - printed
   [ "$code" = "$1" ] || { echo "$2 $3: expected exit code $1, but got $code"; exit 1; }
 }
+
+# Builds ./check_walker as strict standard C, with any more options for the compiler.
+build_walker_check() {
+  here=$(dirname "$0")
+  cc -std=c11 -pedantic -Wall -Wextra -Werror "$@" -I"$here/../walker" -o check_walker \
+    "$here/check_walker.c" "$here/../walker/remap.c"
+}
