@@ -24,18 +24,71 @@ pub table Problem | message: LogLine {
 
 pub data BadLine { line_number: Int, problem: Problem }
 
+// The line has nothing before its comment.
+spec fn is_empty_line(line: Str) -> Bool { line.cut('#').0.is_blank() }
+
+// The line has just this declaration before its comment.
+spec fn states(line: Str, names: [Text], declaration: Declaration) -> Bool {
+  spells(line.cut('#').0.word_list(), names, declaration)
+}
+
+spec fn spells(words: [List<u8>], names: [Text], declaration: Declaration) -> Bool {
+  words.size == 5
+    and is_name_of(words[0], names, declaration.domain)
+    and is_name_of(words[1], names, declaration.partner)
+    and words[0] != words[1]
+    and spells_range(words[2], words[3], declaration.pages)
+    and words[4] == if declaration.mode is :read_only { "read-only" } else { "read-write" }
+}
+
+spec fn is_name_of(word: [u8], names: [Text], domain: Int) -> Bool {
+  0 <= domain < names.size and names[domain] == word
+}
+
+spec fn spells_range(address: [u8], count: [u8], range: PageRange) -> Bool {
+  address.starts_with("0x")
+    and address[2..].parse_digits(16) is some(start)
+    and start == range.first * 0x1000
+    and count.parse_digits(10) is some(page_count)
+    and page_count == range.end - range.first
+}
+
+// The declarations are those of the lines. None is made up, changed or left out.
+pub spec fn are_declarations_of(lines: [Str], names: [Text], declarations: [Declaration]) -> Bool {
+  (every declaration in declarations {
+    any line in lines { states(line, names, declaration) }
+  })
+    and every line in lines {
+      is_empty_line(line) or any declaration in declarations { states(line, names, declaration) }
+    }
+}
+
+// The line isn't empty, and isn't a declaration of pages below `top` either.
+spec fn is_bad_line(line: Str, names: [Text], top: Page) -> Bool {
+  not is_empty_line(line) and every declaration: Declaration {
+    not states(line, names, declaration) or declaration.pages.end > top
+  }
+}
+
 // `names` are the image's domains, and `top` is the size of its physical space in pages.
 pub fn parse(text: Str, names: [Text], top: Page) -> List<Declaration> {
+  claim if succeeds { are_declarations_of(text.lines(), names, result) }
+
+  // It only refuses a text that has a bad line, and it names one.
+  claim if fails BadLine { line_number, .. } {
+    text.lines().get(line_number - 1) is some(line) and is_bad_line(line, names, top)
+  }
+
   // No declaration runs past the top of the physical space.
   claim if succeeds {
     every declaration in result { declaration.pages.end <= top }
   }
 
-  var domains = Map<Text, Domain>()
-  for domain, name in names { domains[name] = Domain(domain) }
-
+  domains = Domains(names)
   var declarations = List<Declaration>()
   for index, line in text.lines() {
+    invariant are_declarations_of(text.lines()[..index], names, declarations)
+
     (content, _comment) = line.cut('#')
     if content.is_blank() { continue }
     declaration = parse_line(content, domains, top) catch problem {
@@ -48,13 +101,33 @@ pub fn parse(text: Str, names: [Text], top: Page) -> List<Declaration> {
   declarations
 }
 
-fn parse_line(line: Str, domains: Map<Text, Domain>, top: Page) -> Declaration {
-  claim if succeeds { result.pages.end <= top }
+type Domains { names: [Text], by_name: Map<Text, Domain> }
+  claim every name in @names { @by_name.has(name) }
+  claim every name, domain in @by_name { is_name_of(name, @names, domain) }
+
+fn Domains.new(names: [Text]) -> Domains {
+  claim result.names == names
+
+  var by_name = Map<Text, Domain>()
+  for domain, name in names { by_name[name] = Domain(domain) }
+  Domains { names, by_name }
+}
+
+fn parse_line(line: Str, domains: Domains, top: Page) -> Declaration {
+  claim if succeeds {
+    spells(line.word_list(), domains.names, result) and result.pages.end <= top
+  }
+
+  claim every declaration: Declaration {
+    if fails and spells(line.word_list(), domains.names, declaration) {
+      declaration.pages.end > top
+    }
+  }
 
   words = line.words().list()
   [name, partner_name, address, count, mode_word] = words else fail Problem.bad_shape
-  domain = domains.get(name) else fail Problem.unknown_domain
-  partner = domains.get(partner_name) else fail Problem.unknown_partner
+  domain = domains.by_name.get(name) else fail Problem.unknown_domain
+  partner = domains.by_name.get(partner_name) else fail Problem.unknown_partner
   if domain == partner { fail Problem.own_partner }
 
   range = parse_range(address, count, top)
@@ -63,7 +136,10 @@ fn parse_line(line: Str, domains: Map<Text, Domain>, top: Page) -> Declaration {
 }
 
 fn parse_range(address: Str, count: Str, top: Page) -> PageRange {
-  claim if succeeds { result.end <= top }
+  claim if succeeds { spells_range(address, count, result) and result.end <= top }
+  claim every range: PageRange {
+    if fails and spells_range(address, count, range) { range.end > top }
+  }
 
   digits = address.strip_prefix("0x") else fail Problem.bad_address
   start = parse_number(digits, 16) else fail Problem.bad_address

@@ -7,7 +7,7 @@ must be proved
 import cli
 import io
 import system
-import ./declarations
+import ./declarations { are_declarations_of }
 import ./pages
 import ./report
 import ./shares { Shares }
@@ -43,6 +43,22 @@ fn load_shares(file: cli.File, names: [Text], top: pages.Page) -> Shares {
 fn run(options: Options) -> u8 {
   // A firmware build goes by the exit code, which is 0 just when the verifier passed the table.
   claim if succeeds { (result == 0) == (verifier.verify returned :isolated(_)) }
+
+  // The walker only ever has one table, which is the image file's.
+  claim Table.load.calls.size <= 1
+  claim before Table.load(image) {
+    any io.read(path, _) returned contents { path == options.image.path() and contents == image }
+  }
+
+  // The check is given the declarations of the shares file, about that table's domains.
+  claim before verifier.verify(_, shared) {
+    any io.read_text(path, _) returned text {
+      path == options.shares.path()
+        and any Table.domain_names returned names {
+          are_declarations_of(text.lines(), names, shared.declarations)
+        }
+    }
+  }
 
   // Declarations are held to this table's own physical space.
   claim before declarations.parse(_, _, top) {
