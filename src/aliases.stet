@@ -57,6 +57,8 @@ spec fn is_real(declarations: [Declaration], mappings: [Mapping], alias: Alias) 
 pub fn find(mappings: [Mapping], shares: Shares) -> Alias? {
   claim (result is none) == is_isolated(shares.declarations, mappings)
   claim if result is some(alias) { is_real(shares.declarations, mappings, alias) }
+  claim terminates
+  claim never panics
 
   var sorted = copy mappings
   sorted.sort_by_int(mapping => mapping.pages.first)

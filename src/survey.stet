@@ -1,8 +1,9 @@
 // Finds all that a table maps, by asking the walker about the whole of each domain's address space.
 // Nothing else reads the image, so the verifier can't understand it differently from the boot
 // loader.
+import ./contents { Contents, translations_are_true }
 import ./pages { DevicePage, Domain, Mapping, Page, PageRange, device_pages }
-import ./walker { Table, Translation }
+import ./walker { Table, Target, Translation }
 
 // The walker gave an answer that no table can have, so it has a bug.
 pub data WalkerFault { domain: Domain, device_page: DevicePage }
@@ -30,6 +31,14 @@ pub spec fn has_every_answer(mappings: [Mapping]) -> Bool {
   }
 }
 
+// Each page of the mapping leads where it says.
+pub spec fn is_true_of(contents: Contents, mapping: Mapping) -> Bool {
+  every page in mapping.pages.first..mapping.pages.end {
+    contents.target(mapping.domain, mapping.device_page + (page - mapping.pages.first))
+      == Target { page, rights: mapping.rights }
+  }
+}
+
 pub fn mappings(table: Table, domain_count: Domain, top: Page) -> List<Mapping> {
   // No device address is skipped, and no mapping is lost.
   claim if succeeds {
@@ -40,6 +49,16 @@ pub fn mappings(table: Table, domain_count: Domain, top: Page) -> List<Mapping> 
 
   claim if succeeds { has_every_answer(result) }
 
+  // Every answer moves the walk on, so it can't go on asking forever.
+  claim Table.translate.calls.size <= domain_count * device_pages
+
+  // A walker that tells the truth isn't blamed, and no mapping is made up.
+  claim every contents: Contents {
+    if translations_are_true(contents) and contents.physical_pages == top {
+      succeeds and every mapping in result { is_true_of(contents, mapping) }
+    }
+  }
+
   // No mapping runs past the top of the physical space.
   claim if succeeds {
     every mapping in result { mapping.domain < domain_count and mapping.pages.end <= top }
@@ -47,8 +66,12 @@ pub fn mappings(table: Table, domain_count: Domain, top: Page) -> List<Mapping> 
 
   var found = List<Mapping>()
   for domain in 0..domain_count {
+    invariant Table.translate.calls.size <= domain * device_pages
+
     var device_page = 0
     while device_page < device_pages {
+      invariant Table.translate.calls.size <= domain * device_pages + device_page
+
       answer = table.translate(domain, device_page)
       fault = WalkerFault { domain, device_page }
       if answer.page_count > device_pages - device_page { fail fault }

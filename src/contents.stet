@@ -1,0 +1,43 @@
+// What a table holds, one page at a time, and what it means for the walker to tell the truth about
+// it. Only claims use this module.
+import ./pages { Page, device_pages }
+import ./walker { Table, Target, Translation }
+
+// What a table really holds. `targets` has a row for each domain, which says where each of its
+// device pages leads.
+pub data Contents { physical_pages: Page, targets: List<List<Target?>> }
+
+pub spec fn Contents.target(self, domain: Int, page: Int) -> Target? {
+  if 0 <= domain < @targets.size and 0 <= page < min(@targets[domain].size, device_pages) {
+    @targets[domain][page]
+  } else {
+    none
+  }
+}
+
+// The answer is true of every page that it speaks for, and stays inside both address spaces.
+pub spec fn Contents.bears_out(self, domain: Int, first: Int, answer: Translation) -> Bool {
+  end = first + answer.page_count
+  end <= device_pages and match answer.target {
+    none => every page in first..end { @target(domain, page) is none }
+    some(start) => start.page + answer.page_count <= @physical_pages and every page in first..end {
+      @target(domain, page) is some(target)
+        and target.page == start.page + (page - first)
+        and target.rights == start.rights
+    }
+  }
+}
+
+pub spec fn translations_are_true(contents: Contents) -> Bool {
+  every Table.translate(_, domain, first) returned answer {
+    contents.bears_out(domain, first, answer)
+  }
+}
+
+// All that the walker has said so far is true of these contents. No proof covers the C, so the
+// claims that need this have it as their condition, and the tests check it.
+pub spec fn walker_is_true_to(contents: Contents) -> Bool {
+  translations_are_true(contents)
+    and (every Table.domain_names returned names { names.size == contents.targets.size })
+    and (every Table.physical_pages returned size { size == contents.physical_pages })
+}
