@@ -1,6 +1,7 @@
-// What a table holds, one page at a time, and what it means for the walker to tell the truth about
-// it. Only claims use this module.
-import ./pages { Page, device_pages }
+// What a table holds, one page at a time, what it means for the walker to tell the truth about it,
+// and the spec's rule for it. Only claims use this module, and it calls none of the checker.
+import ./declarations { Declaration }
+import ./pages { DevicePage, Domain, Page, device_pages }
 import ./walker { Table, Target, Translation }
 
 // What a table really holds. `targets` has a row for each domain, which says where each of its
@@ -40,4 +41,36 @@ pub spec fn walker_is_true_to(contents: Contents) -> Bool {
   translations_are_true(contents)
     and (every Table.domain_names returned names { names.size == contents.targets.size })
     and (every Table.physical_pages returned size { size == contents.physical_pages })
+}
+
+// Two domains reach the same physical page at these device pages, and `a` hasn't allowed it.
+pub spec fn Contents.escapes(
+  self,
+  declarations: [Declaration],
+  a: Domain,
+  a_page: DevicePage,
+  b: Domain,
+  b_page: DevicePage,
+) -> Bool {
+  a != b
+    and @target(a, a_page) is some(mine)
+    and @target(b, b_page) is some(theirs)
+    and mine.page == theirs.page
+    and not any line in declarations {
+      line.domain == a
+        and line.partner == b
+        and line.pages.first <= mine.page < line.pages.end
+        and (line.mode is :read_write
+          or (mine.rights is :read_only and theirs.rights is :read_only))
+    }
+}
+
+pub spec fn Contents.is_isolated(self, declarations: [Declaration]) -> Bool {
+  every a: Domain {
+    every b: Domain {
+      every a_page: DevicePage {
+        every b_page: DevicePage { not @escapes(declarations, a, a_page, b, b_page) }
+      }
+    }
+  }
 }

@@ -39,6 +39,19 @@ pub spec fn is_true_of(contents: Contents, mapping: Mapping) -> Bool {
   }
 }
 
+// If this device page leads anywhere, a mapping gives its domain that page, with the same rights.
+pub spec fn is_listed(contents: Contents, mappings: [Mapping], domain: Int, page: Int) -> Bool {
+  if contents.target(domain, page) is some(target) {
+    any mapping in mappings {
+      mapping.domain == domain
+        and mapping.rights == target.rights
+        and mapping.pages.has(target.page)
+    }
+  } else {
+    true
+  }
+}
+
 pub fn mappings(table: Table, domain_count: Domain, top: Page) -> List<Mapping> {
   // No device address is skipped, and no mapping is lost.
   claim if succeeds {
@@ -56,6 +69,15 @@ pub fn mappings(table: Table, domain_count: Domain, top: Page) -> List<Mapping> 
   claim every contents: Contents {
     if translations_are_true(contents) and contents.physical_pages == top {
       succeeds and every mapping in result { is_true_of(contents, mapping) }
+    }
+  }
+
+  // Nor is any page that the table really maps left out.
+  claim every contents: Contents {
+    if succeeds and translations_are_true(contents) {
+      every domain in 0..Int(domain_count) {
+        every page in 0..device_pages { is_listed(contents, result, domain, page) }
+      }
     }
   }
 
