@@ -44,6 +44,16 @@ fn run(options: Options) -> u8 {
   // A firmware build goes by the exit code, which is 0 just when the verifier passed the table.
   claim if succeeds { (result == 0) == (verifier.verify returned :isolated(_)) }
 
+  // What's printed is the verifier's one verdict, with the table's names for the domains.
+  claim verifier.verify.calls.size <= 1
+  claim if succeeds {
+    io.printed() is some(words) and any verifier.verify(_, shared) returned verdict {
+      any Table.domain_names returned names {
+        report.tells(words, verdict, names, shared.declarations)
+      }
+    }
+  }
+
   // The walker only ever has one table, which is the image file's.
   claim Table.load.calls.size <= 1
   claim before Table.load(image) {

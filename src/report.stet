@@ -1,10 +1,15 @@
 // Puts a verdict into words.
-import ./aliases { Access }
+import ./aliases { Access, Alias }
+import ./declarations { Declaration }
 import ./pages { Domain, Page, Rights, page_bytes }
-import ./shares { Shares }
+import ./shares { Consent, Shares, is_declared }
 import ./verifier { Verdict }
 
-pub fn address(page: Page) -> Text { "0x{(page * page_bytes).hex(1)}" }
+pub fn address(page: Page) -> Text {
+  claim result.starts_with("0x") and result[2..].parse_digits(16) == page * 0x1000
+
+  "0x{(page * page_bytes).hex(1)}"
+}
 
 table verb(rights: Rights) -> Str {
   :read_only  => "reads"
@@ -12,7 +17,58 @@ table verb(rights: Rights) -> Str {
   :read_write => "reads and writes"
 }
 
+// The words give the verdict. For an alias, they give its page, and then a line for each domain.
+pub spec fn tells(
+  words: [u8],
+  verdict: Verdict,
+  names: [Text],
+  declarations: [Declaration],
+) -> Bool {
+  match verdict {
+    :isolated(_) => words.starts_with("isolated: ")
+    :aliased(Alias { page, first, second }) => {
+      first.domain < names.size
+        and second.domain < names.size
+        and words
+          == "alias: two domains reach the physical page at ".bytes
+            + address(page).bytes
+            + "\n".bytes
+            + line_about(first, second.domain, page, names, declarations)
+            + line_about(second, first.domain, page, names, declarations)
+    }
+  }
+}
+
+spec fn line_about(
+  access: Access,
+  other: Domain,
+  page: Page,
+  names: [Text],
+  declarations: [Declaration],
+) -> [u8] {
+  require access.domain < names.size and other < names.size
+
+  does = match access.rights {
+    :read_only => "reads"
+    :write_only => "writes"
+    :read_write => "reads and writes"
+  }
+
+  consent = Consent { domain: access.domain, partner: other, mode: :read_only }
+  declares = if is_declared(declarations, Consent { ..consent, mode: :read_write }, page) {
+    "shares it read-write"
+  } else if is_declared(declarations, consent, page) {
+    "shares it read-only"
+  } else {
+    "doesn't share it"
+  }
+
+  "  {names[access.domain]} {does} it at device address {address(access.device_page)}, and {declares} with {names[other]}\n"
+}
+
 pub fn text(verdict: Verdict, names: [Text], shares: Shares) -> Text {
+  claim tells(result, verdict, names, shares.declarations)
+
   match verdict {
     :isolated(mapping_count) => {
       domains = names.size.with_noun("domain", "domains")
