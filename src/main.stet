@@ -70,6 +70,13 @@ fn run(options: Options) -> u8 {
     }
   }
 
+  // The shares can only be refused for what that file says about those domains.
+  claim before declarations.parse(text, names, _) {
+    (any io.read_text(path, _) returned contents {
+      path == options.shares.path() and contents == text
+    }) and (any Table.domain_names returned given { given == names })
+  }
+
   // Declarations are held to this table's own physical space.
   claim before declarations.parse(_, _, top) {
     any Table.physical_pages returned size { size == top }
@@ -93,6 +100,23 @@ fn run(options: Options) -> u8 {
 }
 
 fn main() -> u8 {
+  // The files are those that the command line names.
+  claim before run(options) {
+    any cli.read<Options>(_, _, _, _, _) returned given { given == options }
+  }
+
+  // Each exit code has just the causes that README.md gives it.
+  claim result <= 3
+  claim if result == 0 { verifier.verify returned :isolated(_) }
+  claim if result == 1 { verifier.verify returned :aliased(_) }
+  claim (result == 2)
+    == (cli.read failed _
+      or io.read failed _
+      or Table.load failed _
+      or io.read_text failed _
+      or declarations.parse failed _)
+  claim (result == 3) == (verifier.verify failed _ or io.write_stdout failed _)
+
   options = cli.read<Options>("dma-verify") catch e { return cli.report(e) }
   run(options) catch failure {
     match failure {
