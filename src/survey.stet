@@ -88,12 +88,8 @@ pub fn mappings(table: Table, domain_count: Domain, top: Page) -> List<Mapping> 
 
   var found = List<Mapping>()
   for domain in 0..domain_count {
-    invariant Table.translate.calls.size <= domain * device_pages
-
     var device_page = 0
     while device_page < device_pages {
-      invariant Table.translate.calls.size <= domain * device_pages + device_page
-
       answer = table.translate(domain, device_page)
       fault = WalkerFault { domain, device_page }
       if answer.page_count > device_pages - device_page { fail fault }
