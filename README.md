@@ -17,8 +17,9 @@ their device addresses and the page.
       dsp reads and writes it at device address 0x5000, and shares it read-only with camera
 
 It exits with 0 if the table is isolated, 1 for an alias, 2 if an input is refused, and 3 if the
-walker gives an impossible answer or the verdict can't be written. It takes about 3 seconds and
-100 MB for a million entries, and a 1 GiB block costs no more than a page.
+walker gives an impossible answer or the verdict can't be written. If the walker crashes, it exits
+with 101. It takes about 3 seconds and 100 MB for a million entries, and a 1 GiB block costs no more
+than a page.
 
 **The image** has a three-level tree for each domain, with 4 KiB pages and blocks of 2 MiB or 1 GiB.
 walker/remap.h gives its format. That file and walker/remap.c are the whole walker, in standard C,
@@ -35,22 +36,52 @@ The mode is `read-only` or `read-write`. If either domain can write a page, both
 `read-write`.
 
 ## What's proved
-These hold for any answers from the walker and any list of declarations.
+The proofs stop at the C. They cover the runs that don't crash or run out of memory.
+
+**If the walker tells the truth,** which means that it gives the real domains and the top of the
+physical space, and that each answer stays in range and is true of every page that it speaks for:
+- The verifier gives a verdict, and never blames the walker.
+- The table passes just when no two device pages of different domains lead to a physical page that
+  those domains don't share. That's the page-by-page rule, whatever the size of the entries.
+- Both addresses of a reported alias lead to the reported page, with the reported rights.
+
+**Whatever the walker answers:**
 - A table passes only after the walker's answers have covered every device address of every domain,
-  and the check has had every mapping among them.
+  and the check has had every mapping among them. That takes no more queries than there are pages.
 - In a table that passes, two domains reach the same page only if each declares it to the other. If
   either can write it, both declare it `read-write`.
-- The search finds an alias just when there's one, so it never objects to sharing that's allowed.
+- The search ends, and finds an alias just when there's one, so it never objects to sharing that's
+  allowed.
 - Scanning a whole block at once finds the same page as taking its pages in turn. Mapping each of a
   block's pages by itself doesn't change the verdict.
 - No mapping or declaration that's accepted runs past the top of the physical space.
+- The walker is given the image file. The check is given the declarations of the shares file, each
+  with its line's domain, partner, pages and mode, and with none added or left out.
+- Shares that can be read as UTF-8 are refused just when a line is malformed, names an unknown
+  domain or the same one twice, or runs past the top.
+- The counterexample that's printed is the one that the walker confirmed: its page, both domains,
+  their device addresses and rights, and what each declares.
+- The exit codes 0 to 3 have just the causes given above. `--help` is outside that proof, and exits
+  with 0 too.
 
 ## What's checked on every run
-Before an alias is reported, the walker translates both of its addresses again, and has to give that
-page and those rights. It's proved that no report skips this.
+- Before an alias is reported, the walker translates both of its addresses again, and has to give
+  that page and those rights. It's proved that no report skips this.
+- As it walks a domain, the verifier rejects an answer that runs past the end of the device's
+  addresses or of the physical space.
 
 ## What's only tested
-- The C walker. With each translation it says how many pages the same entry decides, and the
-  verifier takes its word for that. Tests compare the verdict with a walk that asks about each page.
-- Reading the files, turning the lines of the shares into declarations, and reporting the verdict
-  in words and by the exit code.
+- That the walker tells the truth, and refuses just the images that break its format. With each
+  translation it says how many pages the same entry decides, and every pass rests on that.
+  - Its answers, its refusals and the verdict are compared with a second reader of the format, in
+    src/model.tests, on generated and damaged images. Both follow walker/remap.h, so a mistake in
+    the format itself wouldn't show.
+  - test/every_page.sh checks those page counts on one image, by translating all 2^27 device pages
+    of each of its two domains.
+  - test/sanitizers.sh runs it on 20,000 damaged images under ASan and UBSan. That leaves out
+    src/walker.c, which connects it to Stet.
+- The wording of a refusal, and the counts that are printed with a pass.
+- That large tables are checked by their entries, and not by pages or by pairs (test/large.sh).
+
+`stet prove --thorough` checks the proofs, and `stet test --thorough --scripts` runs the tests. The
+scripts need python3, and a `cc` that has both sanitizers.
