@@ -63,3 +63,11 @@ test "an entry is found in every slot of a table, with or without neighbors" {
 
   expect mappings(Table.load(image.bytes()), 1, 1 << 20) == expected
 }
+
+test "the absent entries between scattered pages aren't asked about one by one" {
+  var image = Image(["a"])
+  for leaf_table in 0..8 { image.map(0, 512 * leaf_table + 100, leaf_table) }
+
+  expect mappings(Table.load(image.bytes()), 1, 1 << 20).size == 8
+  expect Table.translate.calls.size == 8 + 9  // The pages, and the gaps around them.
+}

@@ -4,10 +4,10 @@ example=$(dirname "$0")/../example
 build_image() { python3 "$example/build_image.py"; }
 
 # Runs the built program on an image and its shares. Checks its exit code, and that what it prints
-# on both streams is this function's standard input.
+# on both streams is this function's standard input. If $max_seconds is set, it has to end in time.
 expect_verdict() {
   code=0
-  "$PROGRAM" "$2" "$3" > printed 2>&1 < /dev/null || code=$?
+  timeout "${max_seconds:-0}" "$PROGRAM" "$2" "$3" > printed 2>&1 < /dev/null || code=$?
   diff - printed
   [ "$code" = "$1" ] || { echo "$2 $3: expected exit code $1, but got $code"; exit 1; }
 }

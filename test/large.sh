@@ -30,3 +30,11 @@ repeat 100001 'a b {i << 13:#x} 1 read-write' 'b a {i << 13:#x} 1 read-write' > 
 expect_verdict 0 pages shares <<END
 isolated: no page escapes its owner (2 domains, 400,000 mappings)
 END
+
+# Scattered pages, each alone in its leaf table, so 16 million absent entries lie between them.
+repeat 16384 'a {i << 21:#x} {i << 21:#x} 4k rw' 'b {i << 21:#x} {(i << 21) + 4096:#x} 4k rw' |
+  build_image > scattered
+max_seconds=20
+expect_verdict 0 scattered /dev/null <<END
+isolated: no page escapes its owner (2 domains, 32,768 mappings)
+END
