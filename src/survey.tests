@@ -50,6 +50,15 @@ test "the mappings of a tree are the model's" (entries: trees.Entries) {
   expect mappings(Table.load(image), 3, 1 << 20) == model.mappings
 }
 
+test "the queries depend on what's mapped, and not on what's absent" (entries: trees.Entries) {
+  image = trees.image_of(entries).bytes()
+  model = Model.read(image) else return
+  _ = mappings(Table.load(image), 3, 1 << 20)
+
+  // One for each mapping, one for any gap before it, and one for the rest of each domain.
+  expect Table.translate.calls.size <= 2 * model.mappings.size + 3
+}
+
 test "an entry is found in every slot of a table, with or without neighbors" {
   extent = each(images.Extent.all)
   (start, stride) = each((0, 1), (0, 2), (1, 2))
