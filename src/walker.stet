@@ -9,8 +9,9 @@ pub type PageCount = Int where 1 <= it <= pages.device_pages
 
 pub data Target { page: Page, rights: Rights }
 
-// What a device page translates to, or none if a transfer there faults. The same entry decides
-// `page_count` pages, starting with the one that was asked for, and maps them in order.
+// What a device page translates to, or none if a transfer there faults. It speaks for `page_count`
+// pages, starting with the one that was asked for: the rest of an entry, which maps them in order,
+// or the rest of a gap. A query costs microseconds, so a gap takes one however many entries it has.
 pub data Translation { target: Target?, page_count: PageCount }
 
 pub port Walker {

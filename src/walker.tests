@@ -114,9 +114,10 @@ test "a leaf maps one page, for its own domain" {
   table = Table.load(image.bytes())
   expect table.translate(0, 0x40_0203) == mapped(77, 1)
   expect table.translate(0, pages.device_pages - 1) == mapped((1 << 40) - 1, 1)
-  expect table.translate(0, each(0x40_0202, 0x40_0204)) == fault(1)
-  expect table.translate(1, 0x40_0203).target is none
-  expect table.translate(2, 0x40_0203) == fault(1)
+  expect table.translate(0, 0x40_0202) == fault(1)
+  expect table.translate(0, 0x40_0204) == fault(pages.device_pages - 1 - 0x40_0204)
+  expect table.translate(1, 0x40_0203) == fault(pages.device_pages - 0x40_0203)
+  expect table.translate(2, 0x40_0203) == fault(pages.device_pages - 0x40_0203)
 }
 
 test "a block maps its pages in order, from any physical page" {
@@ -128,7 +129,9 @@ test "a block maps its pages in order, from any physical page" {
   expect table.translate(0, 3 * extent.pages + offset)
     == mapped(1001 + offset, extent.pages - offset)
   expect table.translate(0, 2 * extent.pages + offset) == fault(extent.pages - offset)
-  expect table.translate(0, 4 * extent.pages + offset) == fault(extent.pages - offset)
+
+  after = 4 * extent.pages + offset
+  expect table.translate(0, after) == fault(pages.device_pages - after)
 }
 
 test "a transfer needs its right in every entry on its path" {
@@ -161,7 +164,9 @@ fn expect_true_answer(table: Table, model: Model, domain: Domain, page: DevicePa
     physical_page = mapping.pages.first + (page - mapping.device_page)
     expect answer == mapped(physical_page, mapping.pages.end - physical_page, mapping.rights)
   } else {
-    expect answer.target is none
+    later = model.mappings_at(domain, page, pages.device_pages)
+    gap_end: Int = later.first()?.device_page else pages.device_pages
+    expect answer == fault(gap_end - page)
   }
 }
 

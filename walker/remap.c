@@ -208,3 +208,13 @@ RemapTranslation remap_translate(const Remap *remap, uint32_t domain, uint64_t d
     table = entry_number(entry);
   }
 }
+
+uint64_t remap_gap_pages(const Remap *remap, uint32_t domain, uint64_t device_page) {
+  uint64_t end = device_page;
+  while (end < pages_per_entry(TOP_LEVEL + 1)) {
+    RemapTranslation found = remap_translate(remap, domain, end);
+    if (found.rights) break;
+    end += found.page_count;
+  }
+  return end - device_page;
+}

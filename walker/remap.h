@@ -56,4 +56,8 @@ typedef struct {
 // Translates a device address's page number. An unknown domain or a page past 39 bits faults.
 RemapTranslation remap_translate(const Remap *remap, uint32_t domain, uint64_t device_page);
 
+// Counts the pages that fault, from this one up to the next that's mapped, or to the end of the
+// device's addresses. It takes a translation for each absent entry on the way.
+uint64_t remap_gap_pages(const Remap *remap, uint32_t domain, uint64_t device_page);
+
 #endif
