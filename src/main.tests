@@ -1,4 +1,5 @@
 // These tests run the real main, with the real walker, on a simulated machine.
+import glue
 import server/scenarios { CommandResult, run_command, start_command, write_file }
 import ./images { Image, read_bit, write_bit }
 import ./walker { Translation }
@@ -78,6 +79,15 @@ test "a walker with a bug gives no verdict" with scenarios {
   Table.translate.answer_next(Translation { target: none, page_count: 1 })
   Table.translate.answer_next(Translation { target: none, page_count: pages.device_pages })
   stderr = "dma-verify: the walker has a bug: its answer for camera's device address 0x1000 can't be right\n"
+  with_files(instrument(), both_sides, () => {
+    expect run_command("image shares") == CommandResult { exit_code: 3, stderr }
+  })
+}
+
+test "a walker that runs out of memory gives no verdict, and doesn't blame the image"
+    with scenarios {
+  Table.load.answer_next(glue.LibraryError { message: "there isn't enough memory to load it" })
+  stderr = "dma-verify: the walker doesn't have enough memory to load image\n"
   with_files(instrument(), both_sides, () => {
     expect run_command("image shares") == CommandResult { exit_code: 3, stderr }
   })
