@@ -27,7 +27,8 @@ type Failure = bad_input(LogLine) | no_verdict(LogLine)
 fn load_table(file: cli.File) -> Table {
   image = io.read(file.path()) catch e { fail Failure.bad_input("{e}") }
   Table.load(image) catch e {
-    fail Failure.bad_input("{file}: {system.unquoted_line(e.message)}")
+    reason: Text = if e is :bad_image(text) { text } else { "there isn't enough memory to load it" }
+    fail Failure.bad_input("{file}: {system.unquoted_line(reason)}")
   }
 }
 
@@ -112,10 +113,11 @@ fn main() -> u8 {
   claim (result == 2)
     == (cli.read failed _
       or io.read failed _
-      or Table.load failed _
+      or Table.load failed :bad_image(_)
       or io.read_text failed _
       or declarations.parse failed _)
-  claim (result == 3) == (verifier.verify failed _ or io.write_stdout failed _)
+  claim (result == 3)
+    == (Table.load failed :out_of_memory or verifier.verify failed _ or io.write_stdout failed _)
 
   options = cli.read<Options>("dma-verify") catch e { return cli.report(e) }
   run(options) catch failure {

@@ -1,8 +1,7 @@
 // These tests run the real main, with the real walker, on a simulated machine.
-import glue
 import server/scenarios { CommandResult, run_command, start_command, write_file }
 import ./images { Image, read_bit, write_bit }
-import ./walker { Translation }
+import ./walker { LoadError, Translation }
 
 // The camera has a 2 MiB block. The DSP reads one page of it, and has a page of its own.
 fn instrument() -> Image {
@@ -86,7 +85,7 @@ test "a walker with a bug gives no verdict" with scenarios {
 
 test "a walker that runs out of memory gives no verdict, and doesn't blame the image"
     with scenarios {
-  Table.load.answer_next(glue.LibraryError { message: "there isn't enough memory to load it" })
+  Table.load.answer_next(LoadError.out_of_memory)
   stderr = "dma-verify: the walker doesn't have enough memory to load image\n"
   with_files(instrument(), both_sides, () => {
     expect run_command("image shares") == CommandResult { exit_code: 3, stderr }

@@ -1,9 +1,11 @@
 // The team's C walker, which is in walker/. walker.c connects it to this port.
-import glue
 import ./pages { DevicePage, Domain, Page, Rights }
 
 // A loaded image, which stays in the walker's memory until it's dropped.
 pub foreign type Table
+
+// Only `bad_image` says that anything is wrong with the image.
+pub type LoadError = bad_image(reason: Text) | out_of_memory
 
 pub type PageCount = Int where 1 <= it <= pages.device_pages
 
@@ -15,7 +17,7 @@ pub data Target { page: Page, rights: Rights }
 pub data Translation { target: Target?, page_count: PageCount }
 
 pub port Walker {
-  Table.load(image: [u8]) -> Table fails glue.LibraryError
+  Table.load(image: [u8]) -> Table fails LoadError
   Table.physical_pages(self) readonly -> Page
   Table.domain_names(self) readonly -> List<Text>
   Table.translate(self, domain: Domain, page: DevicePage) readonly -> Translation

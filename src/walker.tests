@@ -5,7 +5,11 @@ import ./model { Model }
 import ./trees { Entries, Route, Slot }
 
 fn refusal(bytes: [u8]) -> Text? {
-  _ = Table.load(bytes) catch e { return e.message }
+  _ = Table.load(bytes) catch e {
+    :bad_image(reason) = e else panic("a test's image fits in memory")
+    return reason
+  }
+
   none
 }
 

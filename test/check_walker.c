@@ -3,6 +3,12 @@
 //
 //   check_walker pages    translates every device page of two domains, one at a time
 //   check_walker damage   loads damaged images, and walks those that are accepted
+//   check_walker memory   fails each of the walker's allocations in turn
+
+// helpers.sh renames the walker's allocators. This file needs the real ones.
+#undef malloc
+#undef calloc
+
 #include <inttypes.h>
 #include <stdio.h>
 #include <stdlib.h>
@@ -27,6 +33,18 @@ static uint64_t random_below(uint64_t limit) {
   static uint64_t state = 1;
   state = state * UINT64_C(6364136223846793005) + UINT64_C(1442695040888963407);
   return (state >> 24) % limit;
+}
+
+// The walker's allocations, which are numbered from 1
+
+static unsigned allocation_count, failing_allocation;
+
+void *scarce_malloc(size_t size) {
+  return ++allocation_count == failing_allocation ? NULL : malloc(size);
+}
+
+void *scarce_calloc(size_t count, size_t size) {
+  return ++allocation_count == failing_allocation ? NULL : calloc(count, size);
 }
 
 // Building an image
@@ -178,12 +196,12 @@ static void check_damaged_images(void) {
     if (size > 0) memcpy(exact, image, size);
 
     Remap remap;
-    RemapError error = {{0}};
+    RemapError error = {.is_out_of_memory = true};
     if (remap_load(&remap, exact, size, &error)) {
       loaded++;
       walk(&remap);
     } else {
-      CHECK(strlen(error.message) > 0);
+      CHECK(!error.is_out_of_memory && strlen(error.message) > 0);
     }
     free(exact);
   }
@@ -192,10 +210,28 @@ static void check_damaged_images(void) {
   CHECK(loaded > IMAGES / 20 && loaded < IMAGES / 2);
 }
 
+// Whichever allocation fails, a sound image isn't loaded unchecked, and isn't blamed.
+static void check_scarce_memory(void) {
+  size_t size = build_image(512);
+  Remap remap;
+  RemapError error;
+  CHECK(remap_load(&remap, image, size, &error));
+
+  unsigned needed = allocation_count;
+  CHECK(needed > 0);
+  for (failing_allocation = 1; failing_allocation <= needed; failing_allocation++) {
+    allocation_count = 0;
+    error = (RemapError){0};
+    CHECK(!remap_load(&remap, image, size, &error) && error.is_out_of_memory);
+  }
+}
+
 int main(int count, char **arguments) {
   CHECK(count == 2);
   if (strcmp(arguments[1], "pages") == 0) {
     check_every_page();
+  } else if (strcmp(arguments[1], "memory") == 0) {
+    check_scarce_memory();
   } else {
     CHECK(strcmp(arguments[1], "damage") == 0);
     check_damaged_images();

@@ -16,5 +16,5 @@ expect_verdict() {
 build_walker_check() {
   here=$(dirname "$0")
   cc -std=c11 -pedantic -Wall -Wextra -Werror "$@" -I"$here/../walker" -o check_walker \
-    "$here/check_walker.c" "$here/../walker/remap.c"
+    -Dmalloc=scarce_malloc -Dcalloc=scarce_calloc "$here/check_walker.c" "$here/../walker/remap.c"
 }

@@ -56,6 +56,7 @@ void remap_domain_name(const Remap *remap, uint32_t domain, char name[REMAP_NAME
 // Loading
 
 static bool refuse(RemapError *error, const char *format, ...) {
+  error->is_out_of_memory = false;
   va_list arguments;
   va_start(arguments, format);
   vsnprintf(error->message, sizeof error->message, format, arguments);

@@ -39,9 +39,13 @@ typedef struct {
   const uint8_t *domains, *tables;
 } Remap;
 
-typedef struct { char message[200]; } RemapError;
+typedef struct {
+  bool is_out_of_memory;  // The check couldn't be finished, so the image may be sound.
+  char message[200];
+} RemapError;
 
-// Checks the header and every entry that a domain leads to. Returns false if the image is refused.
+// Checks the header and every entry that a domain leads to. Returns false if the image is refused,
+// or if there isn't enough memory to check it.
 bool remap_load(Remap *remap, const uint8_t *image, size_t size, RemapError *error);
 
 // Writes a domain's name as a C string.
