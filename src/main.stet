@@ -27,8 +27,11 @@ type Failure = bad_input(LogLine) | no_verdict(LogLine)
 fn load_table(file: cli.File) -> Table {
   image = io.read(file.path()) catch e { fail Failure.bad_input("{e}") }
   Table.load(image) catch e {
-    reason: Text = if e is :bad_image(text) { text } else { "there isn't enough memory to load it" }
-    fail Failure.bad_input("{file}: {system.unquoted_line(reason)}")
+    match e {
+      :bad_image(reason) => fail Failure.bad_input("{file}: {system.unquoted_line(reason)}")
+      :out_of_memory =>
+        fail Failure.no_verdict("the walker doesn't have enough memory to load {file}")
+    }
   }
 }
 

@@ -13,19 +13,18 @@ struct Table {
   uint8_t image[];  // A copy, since Stet only lends its bytes for one call.
 };
 
-static StetOutcome fail_to_load(const char *reason) {
-  return fail_with_LoadError((LoadError){LoadError_bad_image, .bad_image = stet_string(reason)});
-}
-
 static StetOutcome walker_Table_load(Bytes image, StetOutcome ok(Table *result)) {
   Table *table = malloc(sizeof *table + image.size);
-  if (!table) return fail_to_load("there isn't enough memory to load it");
+  if (!table) return fail_with_LoadError((LoadError){LoadError_out_of_memory});
   if (image.size > 0) memcpy(table->image, image.data, image.size);
 
   RemapError error;
   if (remap_load(&table->remap, table->image, image.size, &error)) return ok(table);
   free(table);
-  return fail_to_load(error.message);
+  if (error.is_out_of_memory) return fail_with_LoadError((LoadError){LoadError_out_of_memory});
+
+  Text reason = stet_string(error.message);
+  return fail_with_LoadError((LoadError){LoadError_bad_image, .bad_image = reason});
 }
 
 static void walker_free_Table(Table *self) { free(self); }

@@ -64,6 +64,11 @@ static bool refuse(RemapError *error, const char *format, ...) {
   return false;
 }
 
+static bool lack_memory(RemapError *error) {
+  *error = (RemapError){.is_out_of_memory = true, .message = "there isn't enough memory"};
+  return false;
+}
+
 static bool is_valid_name(const uint8_t *name) {
   static const char allowed[] = "abcdefghijklmnopqrstuvwxyzABCDEFGHIJKLMNOPQRSTUVWXYZ0123456789_-";
   size_t size = 0;
@@ -84,7 +89,7 @@ static bool check_names(const Remap *remap, RemapError *error) {
   }
 
   char (*names)[REMAP_NAME_BYTES + 1] = calloc(remap->domain_count, sizeof *names);
-  if (!names) return refuse(error, "there isn't enough memory to check it");
+  if (!names) return lack_memory(error);
   for (uint32_t domain = 0; domain < remap->domain_count; domain++) {
     remap_domain_name(remap, domain, names[domain]);
   }
@@ -148,7 +153,7 @@ static bool check_tree(TreeCheck *check, uint64_t table, int level) {
 static bool check_trees(const Remap *remap, RemapError *error) {
   TreeCheck check = {.remap = remap, .error = error};
   check.marks = calloc(remap->table_count, sizeof *check.marks);
-  if (!check.marks) return refuse(error, "there isn't enough memory to check it");
+  if (!check.marks) return lack_memory(error);
 
   bool is_valid = true;
   for (uint32_t domain = 0; is_valid && domain < remap->domain_count; domain++) {
