@@ -6,8 +6,15 @@
   `read-write`. A ring with one writer is therefore declared `read-write` by both, and the verifier
   doesn't check that its reader is mapped read-only.
 - **Should the table's own memory, or the kernel's, be out of a device's reach?** The spec only
-  compares domains, and an image doesn't say where it will be loaded, so this isn't checked. To
-  check it today, add a domain that maps that memory and shares none of it.
+  compares domains, and an image doesn't say where it will be loaded, so this isn't checked. A
+  table passes even if a device could overwrite it, and so map itself any page. To check it today,
+  add a domain that maps that memory and shares none of it.
+- **Should `--help` exit with 0?** It does, as is usual, even after the two files, and gives no
+  verdict. A build that passed `-h` by mistake would take that for a pass. It could exit with 2.
+- **Will many domains use one large table?** It's walked again for each, and all the mappings are
+  listed before any is checked. So 64 domains on one table of 262,144 pages take 40 seconds and
+  1.5 GB, though the image has 2 MB. To walk it once, the walker would have to say which tables
+  are the same.
 
 ## Rules that must always hold
 1. If the verifier passes a table, no physical page can be reached from two domains, unless they

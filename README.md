@@ -16,10 +16,14 @@ their device addresses and the page.
       camera reads and writes it at device address 0x203000, and shares it read-write with dsp
       dsp reads and writes it at device address 0x5000, and shares it read-only with camera
 
-It exits with 0 if the table is isolated, 1 for an alias, 2 if an input is refused, and 3 if the
-walker gives an impossible answer or the verdict can't be written. If the walker crashes, it exits
-with 101. It takes about 3 seconds and 100 MB for a million entries, and a 1 GiB block costs no more
-than a page.
+It exits with 0 if the table is isolated, 1 for an alias, and 2 if an input is refused. It exits
+with 3 if the walker gives an impossible answer or lacks the memory to load the image, or if the
+verdict can't be written. Stet's runtime adds 2 if it can't start, as when main.foreign is missing,
+101 if the walker crashes, and 102 if the command's own memory runs out.
+
+A million mappings take 3 to 6 seconds and 100 MB, and a 1 GiB block costs no more than a page. An
+entry counts once for each domain that uses its table. Loading takes memory for a few copies of the
+image, and it's slower if hundreds of domains all share the same pages.
 
 **The image** has a three-level tree for each domain, with 4 KiB pages and blocks of 2 MiB or 1 GiB.
 walker/remap.h gives its format. That file and walker/remap.c are the whole walker, in standard C,
@@ -45,7 +49,7 @@ physical space, and that each answer stays in range and is true of every page th
   those domains don't share. That's the page-by-page rule, whatever the size of the entries.
 - Both addresses of a reported alias lead to the reported page, with the reported rights.
 
-**Whatever the walker answers:**
+**Whatever the walker answers,** taking its word for what each domain reaches:
 - A table passes only after the walker's answers have covered every device address of every domain,
   and the check has had every mapping among them. That takes no more queries than there are pages.
 - In a table that passes, two domains reach the same page only if each declares it to the other. If
@@ -61,8 +65,8 @@ physical space, and that each answer stays in range and is true of every page th
   domain or the same one twice, or runs past the top.
 - The counterexample that's printed is the one that the walker confirmed: its page, both domains,
   their device addresses and rights, and what each declares.
-- The exit codes 0 to 3 have just the causes given above. `--help` is outside that proof, and exits
-  with 0 too.
+- Once the command has started, the exit codes 0 to 3 have just the causes given above. `--help` is
+  outside that proof, and exits with 0 too.
 
 ## What's checked on every run
 - Before an alias is reported, the walker translates both of its addresses again, and has to give
@@ -72,16 +76,18 @@ physical space, and that each answer stays in range and is true of every page th
 
 ## What's only tested
 - That the walker tells the truth, and refuses just the images that break its format. With each
-  translation it says how many pages the same entry decides, and every pass rests on that.
+  translation it says how many pages are left in that entry, or in that gap between mappings, and
+  every pass rests on that.
   - Its answers, its refusals and the verdict are compared with a second reader of the format, in
     src/model.tests, on generated and damaged images. Both follow walker/remap.h, so a mistake in
     the format itself wouldn't show.
   - test/every_page.sh checks those page counts on one image, by translating all 2^27 device pages
     of each of its two domains.
-  - test/sanitizers.sh runs it on 20,000 damaged images under ASan and UBSan. That leaves out
-    src/walker.c, which connects it to Stet.
+  - test/sanitizers.sh runs it on 20,000 damaged images under ASan and UBSan, and fails each of
+    its allocations in turn. That leaves out src/walker.c, which connects it to Stet.
 - The wording of a refusal, and the counts that are printed with a pass.
-- That large tables are checked by their entries, and not by pages or by pairs (test/large.sh).
+- That the walker gets one query for each mapping and each gap, and that large tables aren't checked
+  page by page, or by every pair of mappings (test/large.sh).
 
 `stet prove --thorough` checks the proofs, and `stet test --thorough --scripts` runs the tests. The
 scripts need python3, and a `cc` that has both sanitizers.
