@@ -39,6 +39,11 @@ physical, and is that of the first page.
 The mode is `read-only` or `read-write`. If either domain can write a page, both have to declare it
 `read-write`.
 
+**The kernel's memory and the table's own aren't checked.** Only domains are compared, so a table
+passes even if a device can overwrite the kernel, or the table itself. To check that memory, add an
+extra domain to the image that maps all of it and shares none of it. A device that reaches any of it
+is then reported as an alias.
+
 ## What's proved
 The proofs stop at the C. They cover the runs that don't crash or run out of memory.
 
