@@ -36,8 +36,18 @@ physical, and is that of the first page.
     camera    dsp      0x80003000  2      read-write
     dsp       camera   0x80003000  2      read-write
 
-The mode is `read-only` or `read-write`. If either domain can write a page, both have to declare it
-`read-write`.
+The mode says who may write. Every mode lets both read.
+
+| Mode | Who may write |
+|-|-|
+| `read-only` | neither |
+| `outbound` | the line's own domain |
+| `inbound` | its partner |
+| `read-write` | both |
+
+A domain may write a page only if both sides allow it to. So a ring that the camera fills and dsp
+only reads is `outbound` in the camera's line, and `inbound` in dsp's. Two readers of one ring
+declare it `read-only` to each other. A domain's lines to one partner add up, page by page.
 
 **The kernel's memory and the table's own aren't checked.** Only domains are compared, so a table
 passes even if a device can overwrite the kernel, or the table itself. To check that memory, add an
@@ -57,8 +67,8 @@ physical space, and that each answer stays in range and is true of every page th
 **Whatever the walker answers,** taking its word for what each domain reaches:
 - A table passes only after the walker's answers have covered every device address of every domain,
   and the check has had every mapping among them. That takes no more queries than there are pages.
-- In a table that passes, two domains reach the same page only if each declares it to the other. If
-  either can write it, both declare it `read-write`.
+- In a table that passes, two domains reach the same page only if each declares it to the other. A
+  domain can write it only if both have declared that this domain may.
 - The search ends, and finds an alias just when there's one, so it never objects to sharing that's
   allowed.
 - Scanning a whole block at once finds the same page as taking its pages in turn. Mapping each of a

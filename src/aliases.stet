@@ -1,7 +1,8 @@
 // Finds a physical page that two domains reach without sharing it.
 part guarantees
 
-import ./declarations { Declaration, Mode }
+import ./contents { declares }
+import ./declarations { Declaration, Mode, mode_allowing }
 import ./pages { DevicePage, Domain, Mapping, Page, PageRange, Rights }
 import ./scan { is_shared }
 import ./shares { Shares }
@@ -11,9 +12,9 @@ pub data Access { domain: Domain, device_page: DevicePage, rights: Rights }
 
 pub data Alias { page: Page, first: Access, second: Access }
 
-// If either domain can write to a page, both have to declare it read-write.
+// The narrowest mode in which the domain with the rights `a` can share a page with the other.
 pub fn needed_mode(a: Rights, b: Rights) -> Mode {
-  if a is :read_only and b is :read_only { :read_only } else { :read_write }
+  mode_allowing(a is not :read_only, b is not :read_only)
 }
 
 // The rule. It's about one page at a time, whatever the size of the entries that map it.

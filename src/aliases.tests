@@ -59,17 +59,19 @@ test "a writable page isn't hidden by a longer read-only block" {
   ]) == 200
 }
 
-test "a page passes only if both declare it, and both allow any write" {
+test "a page passes only if both declare it, and both allow each writer" {
   (rights_a, rights_b) = (each(Rights.all), each(Rights.all))
-  mode_a: Mode? = each(none, :read_only, :read_write)
-  mode_b: Mode? = each(none, :read_only, :read_write)
+  mode_a: Mode? = each(none, :read_only, :read_write, :outbound, :inbound)
+  mode_b: Mode? = each(none, :read_only, :read_write, :outbound, :inbound)
   var declarations = List<Declaration>()
   if mode_a is some(mode) { declarations.push(declared(0, 1, 7, 8, mode)) }
   if mode_b is some(mode) { declarations.push(declared(1, 0, 7, 8, mode)) }
 
-  only_read = rights_a == :read_only and rights_b == :read_only
-  passes =
-    (mode_a == :read_write and mode_b == :read_write) or (only_read and declarations.size == 2)
+  a_may_write = mode_a is some(:outbound | :read_write) and mode_b is some(:inbound | :read_write)
+  b_may_write = mode_b is some(:outbound | :read_write) and mode_a is some(:inbound | :read_write)
+  passes = declarations.size == 2
+    and (rights_a == :read_only or a_may_write)
+    and (rights_b == :read_only or b_may_write)
   mappings = [mapped(0, 0, 7, 8, rights_a), mapped(1, 0, 7, 8, rights_b)]
   expect (escaped_page(mappings, declarations) is none) == passes
 }

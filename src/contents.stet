@@ -1,6 +1,6 @@
 // What a table holds, one page at a time, what it means for the walker to tell the truth about it,
 // and the spec's rule for it. Only claims use this module, and it calls none of the checker.
-import ./declarations { Declaration }
+import ./declarations { Declaration, Mode }
 import ./pages { DevicePage, Domain, Page, device_pages }
 import ./walker { Table, Target, Translation }
 
@@ -56,13 +56,27 @@ pub spec fn Contents.escapes(
     and @target(a, a_page) is some(mine)
     and @target(b, b_page) is some(theirs)
     and mine.page == theirs.page
-    and not any line in declarations {
-      line.domain == a
-        and line.partner == b
-        and line.pages.first <= mine.page < line.pages.end
-        and (line.mode is :read_write
-          or (mine.rights is :read_only and theirs.rights is :read_only))
-    }
+    and not (declares(declarations, a, b, mine.page, Mode.all)
+      and (mine.rights is :read_only
+        or declares(declarations, a, b, mine.page, [:outbound, :read_write]))
+      and (theirs.rights is :read_only
+        or declares(declarations, a, b, mine.page, [:inbound, :read_write])))
+}
+
+// The domain has a line that names its partner for this page, in one of these modes.
+pub spec fn declares(
+  declarations: [Declaration],
+  domain: Domain,
+  partner: Domain,
+  page: Page,
+  modes: [Mode],
+) -> Bool {
+  any line in declarations {
+    line.domain == domain
+      and line.partner == partner
+      and line.pages.first <= page < line.pages.end
+      and modes.has(line.mode)
+  }
 }
 
 pub spec fn Contents.is_isolated(self, declarations: [Declaration]) -> Bool {

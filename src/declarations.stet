@@ -1,12 +1,25 @@
 // Reads the list of shared pages. Each line is one domain's side of an agreement:
 //
-//     DOMAIN PARTNER ADDRESS PAGES read-only|read-write
+//     DOMAIN PARTNER ADDRESS PAGES read-only|read-write|outbound|inbound
 import ./pages { Domain, Page, PageRange, page_bytes }
 
-pub table Mode | word: Str {
-  read_only    | "read-only"
-  read_write   | "read-write"
+// Who may write a shared page. Every mode lets both domains read it.
+pub table Mode | word: Str    | lets_domain_write: Bool | lets_partner_write: Bool {
+  read_only    | "read-only"  | false                   | false
+  read_write   | "read-write" | true                    | true
+  outbound     | "outbound"   | true                    | false
+  inbound      | "inbound"    | false                   | true
 }
+
+pub table mode_allowing(domain_writes: Bool, partner_writes: Bool) -> Mode {
+  false | false => :read_only
+  true  | true  => :read_write
+  true  | false => :outbound
+  false | true  => :inbound
+}
+
+// The mode in which the partner allows the same writers.
+pub fn Mode.reversed(self) -> Mode { mode_allowing(@lets_partner_write, @lets_domain_write) }
 
 pub data Declaration { domain: Domain, partner: Domain, pages: PageRange, mode: Mode }
 
@@ -19,7 +32,7 @@ pub table Problem | message: LogLine {
   unaligned       | "the address has to be a multiple of 0x1000"
   bad_count       | "the number of pages has to be decimal, and at least 1"
   past_top        | "the pages run past the top of the physical space"
-  bad_mode        | "the mode has to be read-only or read-write"
+  bad_mode        | "the mode has to be read-only, read-write, outbound or inbound"
 }
 
 pub data BadLine { line_number: Int, problem: Problem }
@@ -38,7 +51,12 @@ spec fn spells(words: [List<u8>], names: [Text], declaration: Declaration) -> Bo
     and is_name_of(words[1], names, declaration.partner)
     and words[0] != words[1]
     and spells_range(words[2], words[3], declaration.pages)
-    and words[4] == if declaration.mode is :read_only { "read-only" } else { "read-write" }
+    and words[4] == match declaration.mode {
+      :read_only => "read-only"
+      :read_write => "read-write"
+      :outbound => "outbound"
+      :inbound => "inbound"
+    }
 }
 
 spec fn is_name_of(word: [u8], names: [Text], domain: Int) -> Bool {

@@ -42,6 +42,7 @@ test problem_in {
   "camera dsp 0x1000 -1 read-only"    => :bad_count
   "camera dsp 0x1000 0x10 read-only"  => :bad_count
   "camera dsp 0x1000 1 rw"            => :bad_mode
+  "camera dsp 0x1000 1 Outbound"      => :bad_mode
 }
 
 test "a range may end at the top of the physical space, but not past it" {

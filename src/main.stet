@@ -17,7 +17,7 @@ import ./walker { Table }
 // Checks that no physical page is reachable from two domains, unless both declare it as shared.
 data Options {
   image: cli.File,   // the built remapping table
-  shares: cli.File,  // lines of DOMAIN PARTNER ADDRESS PAGES read-only|read-write
+  shares: cli.File,  // lines of DOMAIN PARTNER ADDRESS PAGES read-only|read-write|outbound|inbound
 }
 
 Options is cli.Cli { image as "IMAGE", shares as "SHARES" }

@@ -58,6 +58,86 @@ test "a write to the top page, shared read-only, is an alias" with scenarios {
   })
 }
 
+// The camera's 1 GiB block ends with the page at 0x40000000, which starts the DSP's.
+fn ring() -> Image {
+  var image = Image(["camera", "dsp"])
+  image.map(0, 0, 1, :block_1g)
+  image.map(1, 0, 0x4_0000, :block_1g, read_bit)
+  image
+}
+
+const one_way = "camera dsp 0x40000000 1 outbound\ndsp camera 0x40000000 1 inbound\n"
+
+test "a ring with one writer and two readers passes" with scenarios {
+  var image = Image(["camera", "dsp", "logger"])
+  image.map(0, 0, 1, :block_1g)
+  image.map(1, 0, 0x4_0000, :block_1g, read_bit)
+  image.map(2, 0, 0x4_0000, rights: read_bit)
+  shares = one_way + """
+    camera logger 0x40000000 1 outbound
+    logger camera 0x40000000 1 read-write
+    dsp logger 0x40000000 1 read-only
+    logger dsp 0x40000000 1 read-only
+    """
+
+  with_files(image, shares, () => {
+    expect run_command("image shares")
+      == CommandResult { stdout: "isolated: no page escapes its owner (3 domains, 3 mappings)\n" }
+  })
+}
+
+test "a ring's reader is reported at the address where it can write" with scenarios {
+  var image = ring()
+  image.map(1, 0x4_0000, 0x4_0000, :block_1g)
+  stdout = """
+    alias: two domains reach the physical page at 0x40000000
+      camera reads and writes it at device address 0x3ffff000, and shares it outbound with dsp
+      dsp reads and writes it at device address 0x40000000, and shares it inbound with camera
+
+    """
+
+  with_files(image, one_way, () => {
+    expect run_command("image shares") == CommandResult { exit_code: 1, stdout }
+  })
+}
+
+test "neither may write a page that both declare outbound" with scenarios {
+  stdout = """
+    alias: two domains reach the physical page at 0x40000000
+      camera reads and writes it at device address 0x3ffff000, and shares it outbound with dsp
+      dsp reads it at device address 0x0, and shares it outbound with camera
+
+    """
+
+  with_files(ring(), one_way.replace("inbound", "outbound"), () => {
+    expect run_command("image shares") == CommandResult { exit_code: 1, stdout }
+  })
+}
+
+test "a counterexample names the modes that its page's declarations add up to" with scenarios {
+  var image = Image(["camera", "dsp"])
+  image.map(0, 0, 2, :block_1g)
+  image.map(1, 0, 0x4_0000, :block_1g, write_bit)
+  shares = """
+    camera dsp 0x40000000 2 outbound
+    camera dsp 0x40000000 2 inbound
+    dsp camera 0x40000000 2 inbound
+    dsp camera 0x40000000 1 outbound
+    dsp camera 0x40000000 2 read-only
+    """
+
+  stdout = """
+    alias: two domains reach the physical page at 0x40001000
+      camera reads and writes it at device address 0x3ffff000, and shares it read-write with dsp
+      dsp writes it at device address 0x1000, and shares it inbound with camera
+
+    """
+
+  with_files(image, shares, () => {
+    expect run_command("image shares") == CommandResult { exit_code: 1, stdout }
+  })
+}
+
 fn refused(message: Str) -> CommandResult {
   CommandResult { exit_code: 2, stderr: "dma-verify: {message}\n" }
 }
@@ -71,6 +151,14 @@ test "input that's missing or wrong is refused" with scenarios {
       == refused("shares: line 2: the pages run past the top of the physical space")
     expect run_command("image").exit_code == 2
     expect run_command("--help").stdout.contains("IMAGE SHARES")
+  })
+}
+
+test "the help and the refusal of an unknown mode name all four modes" with scenarios {
+  with_files(ring(), "camera dsp 0x40000000 1 write-only", () => {
+    expect run_command("--help").stdout.contains("read-only|read-write|outbound|inbound")
+    expect run_command("image shares")
+      == refused("shares: line 1: the mode has to be read-only, read-write, outbound or inbound")
   })
 }
 

@@ -1,8 +1,9 @@
 // Puts a verdict into words.
 import ./aliases { Access, Alias }
+import ./contents { declares }
 import ./declarations { Declaration }
 import ./pages { Domain, Page, Rights, page_bytes }
-import ./shares { Consent, Shares, is_declared }
+import ./shares { Shares }
 import ./verifier { Verdict }
 
 pub fn address(page: Page) -> Text {
@@ -54,16 +55,21 @@ spec fn line_about(
     :read_write => "reads and writes"
   }
 
-  consent = Consent { domain: access.domain, partner: other, mode: :read_only }
-  declares = if is_declared(declarations, Consent { ..consent, mode: :read_write }, page) {
+  is_outbound = declares(declarations, access.domain, other, page, [:outbound, :read_write])
+  is_inbound = declares(declarations, access.domain, other, page, [:inbound, :read_write])
+  sharing = if is_outbound and is_inbound {
     "shares it read-write"
-  } else if is_declared(declarations, consent, page) {
+  } else if is_outbound {
+    "shares it outbound"
+  } else if is_inbound {
+    "shares it inbound"
+  } else if declares(declarations, access.domain, other, page, [:read_only]) {
     "shares it read-only"
   } else {
     "doesn't share it"
   }
 
-  "  {names[access.domain]} {does} it at device address {address(access.device_page)}, and {declares} with {names[other]}\n"
+  "  {names[access.domain]} {does} it at device address {address(access.device_page)}, and {sharing} with {names[other]}\n"
 }
 
 pub fn text(verdict: Verdict, names: [Text], shares: Shares) -> Text {
@@ -83,11 +89,11 @@ pub fn text(verdict: Verdict, names: [Text], shares: Shares) -> Text {
 }
 
 fn side(access: Access, other: Domain, page: Page, names: [Text], shares: Shares) -> Text {
-  declares = match shares.declared_mode(access.domain, other, page) {
+  sharing = match shares.declared_mode(access.domain, other, page) {
     some(mode) => "shares it {mode.word}"
     none => "doesn't share it"
   }
 
   reach = "{verb(access.rights)} it at device address {address(access.device_page)}"
-  "  {names[access.domain]} {reach}, and {declares} with {names[other]}\n"
+  "  {names[access.domain]} {reach}, and {sharing} with {names[other]}\n"
 }
