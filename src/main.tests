@@ -162,6 +162,13 @@ test "the help and the refusal of an unknown mode name all four modes" with scen
   })
 }
 
+test "a request for help after the files isn't a pass" with scenarios {
+  with_files(ring(), "", () => {
+    expect run_command("image shares -h")
+      == refused("-h or --help has to be the only argument (see --help)")
+  })
+}
+
 test "a walker with a bug gives no verdict" with scenarios {
   Table.translate.answer_next(Translation { target: none, page_count: 1 })
   Table.translate.answer_next(Translation { target: none, page_count: pages.device_pages })
