@@ -7,6 +7,7 @@ must be proved
 import cli
 import io
 import system
+import tasks { Exit }
 import ./declarations { are_declarations_of }
 import ./pages
 import ./report
@@ -103,18 +104,30 @@ fn run(options: Options) -> u8 {
   if verdict is :isolated(_) { 0 } else { 1 }
 }
 
+// The command line has one argument, which asks for help. So it names no files.
+spec fn only_asks_for_help() -> Bool {
+  (any cli.read<Options>(_, _, _, _, _) failed e { e.reason is :help })
+    and last Env.args returned [_]
+}
+
 fn main() -> u8 {
   // The files are those that the command line names.
   claim before run(options) {
     any cli.read<Options>(_, _, _, _, _) returned given { given == options }
   }
 
+  // The claims below are about what main returns, so nothing else may end the program.
+  claim Exit.quit never called
+
   // Each exit code has just the causes that README.md gives it.
   claim result <= 3
-  claim if result == 0 { verifier.verify returned :isolated(_) }
+  claim if result == 0 {
+    verifier.verify returned :isolated(_) or only_asks_for_help()
+  }
+
   claim if result == 1 { verifier.verify returned :aliased(_) }
   claim (result == 2)
-    == (cli.read failed _
+    == ((cli.read failed _ and not only_asks_for_help())
       or io.read failed _
       or Table.load failed :bad_image(_)
       or io.read_text failed _

@@ -169,6 +169,38 @@ test "a request for help after the files isn't a pass" with scenarios {
   })
 }
 
+table Argument   | word: Str {
+  image          | "image"
+  shares         | "shares"
+  short_help     | "-h"
+  long_help      | "--help"
+  repeated_help  | "-hh"
+  help_command   | "help"
+  end_of_options | "--"
+  version        | "--version"
+  completions    | "--completions"
+}
+
+test "with an alias in the table, only a lone request for help exits with 0" with scenarios {
+  set_time_limit(120s)
+  var arguments = List<Argument>()
+  for _ in 0..each(0..=3) { arguments.push(each(Argument.all)) }
+
+  with_files(ring(), "", () => {
+    ran = run_command(arguments.map(argument => argument.word).join(" "))
+    if arguments is [:short_help | :long_help | :repeated_help] {
+      expect ran.exit_code == 0 and ran.stdout.starts_with("usage: ") and ran.stderr == ""
+    } else if arguments is [:image, :shares]
+        | [:end_of_options, :image, :shares]
+        | [:image, :end_of_options, :shares]
+        | [:image, :shares, :end_of_options] {
+      expect ran.exit_code == 1 and ran.stdout.starts_with("alias: ")
+    } else {
+      expect ran.exit_code == 2 and ran.stdout == "" and ran.stderr != ""
+    }
+  })
+}
+
 test "a walker with a bug gives no verdict" with scenarios {
   Table.translate.answer_next(Translation { target: none, page_count: 1 })
   Table.translate.answer_next(Translation { target: none, page_count: pages.device_pages })
