@@ -1,8 +1,7 @@
 # Notes
 
 ## Open questions
-- **Should `--help` exit with 0?** It does, as is usual, even after the two files, and gives no
-  verdict. A build that passed `-h` by mistake would take that for a pass. It could exit with 2.
+None.
 
 ## Rules that must always hold
 1. If the verifier passes a table, no physical page can be reached from two domains, unless they
@@ -15,6 +14,7 @@
    allow is never reported.
 5. A large block gets the same verdict as its pages would if they were mapped one by one.
 6. No address range wraps past the top of the physical space.
+7. When files are named, exit code 0 means that the table was checked and is isolated.
 
 ## Other rules
 - Sharing is between pairs. If three domains reach a page, each of the three pairs has to declare it.

@@ -21,6 +21,9 @@ with 3 if the walker gives an impossible answer or lacks the memory to load the 
 verdict can't be written. Stet's runtime adds 2 if it can't start, as when main.foreign is missing,
 101 if the walker crashes, and 102 if the command's own memory runs out.
 
+`-h` or `--help` by itself prints the help, and exits with 0. With any other argument it's refused,
+so when files are named, 0 means that the table was checked and is isolated.
+
 A million mappings take 3 to 6 seconds and 100 MB, and a 1 GiB block costs no more than a page. An
 entry counts once for each domain that uses its table. Loading takes memory for a few copies of the
 image, and it's slower if hundreds of domains all share the same pages.
@@ -80,8 +83,8 @@ physical space, and that each answer stays in range and is true of every page th
   domain or the same one twice, or runs past the top.
 - The counterexample that's printed is the one that the walker confirmed: its page, both domains,
   their device addresses and rights, and what each declares.
-- Once the command has started, the exit codes 0 to 3 have just the causes given above. `--help` is
-  outside that proof, and exits with 0 too.
+- Once the command has started, the exit codes 0 to 3 have just the causes given above. Without a
+  pass, it only exits with 0 if it has a single argument, which asks for help.
 
 ## What's checked on every run
 - Before an alias is reported, the walker translates both of its addresses again, and has to give

@@ -135,7 +135,15 @@ fn main() -> u8 {
   claim (result == 3)
     == (Table.load failed :out_of_memory or verifier.verify failed _ or io.write_stdout failed _)
 
-  options = cli.read<Options>("dma-verify") catch e { return cli.report(e) }
+  options = cli.read<Options>("dma-verify", prints_help: false) catch e {
+    // The help exits with 0, which a build that named its files would take for a pass.
+    if e.reason is :help and Env.args().size != 1 {
+      return cli.report(cli.invalid("dma-verify", "-h or --help has to be the only argument"))
+    }
+
+    return cli.report(e)
+  }
+
   run(options) catch failure {
     match failure {
       :bad_input(message) => io.report(2, "dma-verify: {message}")

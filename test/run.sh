@@ -30,4 +30,8 @@ expect_verdict 2 missing empty <<END
 dma-verify: "missing": no such file or folder
 END
 
+expect_verdict 2 image --help <<END
+dma-verify: -h or --help has to be the only argument (see --help)
+END
+
 "$PROGRAM" --help | grep -q usage
