@@ -201,6 +201,22 @@ test "with an alias in the table, only a lone request for help exits with 0" wit
   })
 }
 
+test "shares with a bare carriage return are refused" with scenarios {
+  shares = "# rings\r\n# the mailbox\rcamera dsp 0x40000000 1 read-write\r"
+    + "dsp camera 0x40000000 1 read-write\r"
+  with_files(ring(), shares, () => {
+    expect run_command("image shares")
+      == refused("shares: line 2: a carriage return has to be directly followed by a line feed")
+  })
+}
+
+test "shares with CR LF are accepted" with scenarios {
+  with_files(ring(), "# the mailbox\r\n" + one_way.replace("\n", "\r\n"), () => {
+    expect run_command("image shares")
+      == CommandResult { stdout: "isolated: no page escapes its owner (2 domains, 2 mappings)\n" }
+  })
+}
+
 test "a walker with a bug gives no verdict" with scenarios {
   Table.translate.answer_next(Translation { target: none, page_count: 1 })
   Table.translate.answer_next(Translation { target: none, page_count: pages.device_pages })

@@ -16,6 +16,11 @@ alias: two domains reach the physical page at 0x80003000
   dsp reads and writes it at device address 0x5000, and shares it read-only with camera
 END
 
+tr '\n' '\r' < shares > returns
+expect_verdict 2 image returns <<END
+dma-verify: returns: line 1: a carriage return has to be directly followed by a line feed
+END
+
 echo 'a 0x0 0xffffe01000 2m r' | build_image > wraps
 expect_verdict 2 wraps shares <<END
 dma-verify: wraps: in a, entry 0 of table 1 runs past the top of the physical space
