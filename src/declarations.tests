@@ -65,3 +65,29 @@ test "a declaration that's written out reads back" (first: u16, extra: u16, mode
   range = PageRange { first, end: Int(first) + extra + 1 }
   expect parse(line, names, top) == [Declaration { domain: 2, partner: 1, pages: range, mode }]
 }
+
+table Ending | text: Str | is_allowed: Bool {
+  lf         | "\n"      | true
+  cr_lf      | "\r\n"    | true
+  cr         | "\r"      | false
+  cr_cr_lf   | "\r\r\n"  | false
+  cr_space   | "\r \n"   | false
+}
+
+// A line as the file's author sees it.
+data WrittenLine { mode: Mode?, has_comment: Bool, ending: Ending }
+
+test "every declaration is read, or the first bad line end is refused" (lines: List<WrittenLine>) {
+  var text = ""
+  for line in lines {
+    if line.mode is some(mode) { text.add("camera dsp 0x0 1 {mode.word}") }
+    text.add(if line.has_comment { "# note" } else { " " })
+    text.add(line.ending.text)
+  }
+
+  if lines.find_where(line => not line.ending.is_allowed) is some(at) {
+    expect parse(text, names, top) fails BadLine { line_number: at + 1, .. }
+  } else {
+    expect parse(text, names, top).map(each => each.mode) == lines.filter_map(line => line.mode)
+  }
+}
