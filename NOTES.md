@@ -26,4 +26,6 @@ None.
   make `read-write`, and `read-only` takes nothing away. A counterexample names the mode that they
   add up to.
 - A declaration that no mapping uses is harmless.
+- A bare carriage return is reported ahead of any mistake in a line of the shares, with its line
+  counted by line feeds. Shares that aren't UTF-8 are refused for that first.
 - If a table has several aliases, one is reported, and it's the same one on every run.

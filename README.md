@@ -33,7 +33,8 @@ walker/remap.h gives its format. That file and walker/remap.c are the whole walk
 for the boot loader to use too.
 
 **The shares** have a line for each side of each agreement, and `#` starts a comment. The address is
-physical, and is that of the first page.
+physical, and is that of the first page. Lines end in LF or CR LF. A carriage return that no line
+feed directly follows is refused, even in a comment.
 
     # domain  partner  address     pages  mode
     camera    dsp      0x80003000  2      read-write
@@ -80,7 +81,7 @@ physical space, and that each answer stays in range and is true of every page th
 - The walker is given the image file. The check is given the declarations of the shares file, each
   with its line's domain, partner, pages and mode, and with none added or left out.
 - Shares that can be read as UTF-8 are refused just when a line is malformed, names an unknown
-  domain or the same one twice, or runs past the top.
+  domain or the same one twice, runs past the top, or has a bare carriage return.
 - The counterexample that's printed is the one that the walker confirmed: its page, both domains,
   their device addresses and rights, and what each declares.
 - Once the command has started, the exit codes 0 to 3 have just the causes given above. Without a

@@ -24,6 +24,7 @@ pub fn Mode.reversed(self) -> Mode { mode_allowing(@lets_partner_write, @lets_do
 pub data Declaration { domain: Domain, partner: Domain, pages: PageRange, mode: Mode }
 
 pub table Problem | message: LogLine {
+  bare_return     | "a carriage return has to be directly followed by a line feed"
   bad_shape       | "expected DOMAIN PARTNER ADDRESS PAGES MODE"
   unknown_domain  | "the image has no such domain"
   unknown_partner | "the image has no such partner"
@@ -102,14 +103,27 @@ pub fn parse(text: Str, names: [Text], top: Page) -> List<Declaration> {
     every at in 0..text.size { not is_bare_return(text, at) }
   }
 
-  // It only refuses a text that has a bad line, and it names one.
-  claim if fails BadLine { line_number, .. } {
-    text.lines().get(line_number - 1) is some(line) and is_bad_line(line, names, top)
+  // It only refuses a text that has a bare carriage return or a bad line, and it names that line.
+  claim if fails BadLine { line_number, problem } {
+    if problem is :bare_return {
+      any at in 0..text.size {
+        is_bare_return(text, at) and line_number == text.bytes[..at].count(each => each == '\n') + 1
+      }
+    } else {
+      text.lines().get(line_number - 1) is some(line) and is_bad_line(line, names, top)
+    }
   }
 
   // No declaration runs past the top of the physical space.
   claim if succeeds {
     every declaration in result { declaration.pages.end <= top }
+  }
+
+  for at, byte in text.bytes {
+    if byte == '\r' and text.get(at + 1) != '\n' {
+      line_number = text.bytes[..at].count(each => each == '\n') + 1
+      fail BadLine { line_number, problem: :bare_return }
+    }
   }
 
   domains = Domains(names)

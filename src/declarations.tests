@@ -91,3 +91,11 @@ test "every declaration is read, or the first bad line end is refused" (lines: L
     expect parse(text, names, top).map(each => each.mode) == lines.filter_map(line => line.mode)
   }
 }
+
+test "a bare carriage return is refused anywhere, ahead of any other mistake" {
+  line = each("\r", "# note\r", "# a\rb\n", "camera\rdsp 0x0 1 read-only\n", "\r\r\n")
+  expect parse("{each("", "camera dsp")}\r\n\n{line}", names, top) fails BadLine {
+    line_number: 3,
+    problem: :bare_return,
+  }
+}
