@@ -15,6 +15,7 @@ None.
 5. A large block gets the same verdict as its pages would if they were mapped one by one.
 6. No address range wraps past the top of the physical space.
 7. When files are named, exit code 0 means that the table was checked and is isolated.
+8. C code stays within its memory, since every verdict rests on its answers.
 
 ## Other rules
 - Sharing is between pairs. If three domains reach a page, each of the three pairs has to declare it.

@@ -103,10 +103,12 @@ physical space, and that each answer stays in range and is true of every page th
   - test/every_page.sh checks those page counts on one image, by translating all 2^27 device pages
     of each of its two domains.
   - test/sanitizers.sh runs it on 20,000 damaged images under ASan and UBSan, and fails each of
-    its allocations in turn. That leaves out src/walker.c, which connects it to Stet.
+    its allocations in turn.
+  - test/glue_sanitizers.sh does the same for src/walker.c, which connects it to Stet, on two images
+    and on cut and damaged copies of them. A stand-in makes the calls that Stet would.
 - The wording of a refusal, and the counts that are printed with a pass.
 - That the walker gets one query for each mapping and each gap, and that large tables aren't checked
   page by page, or by every pair of mappings (test/large.sh).
 
 `stet prove --thorough` checks the proofs, and `stet test --thorough --scripts` runs the tests. The
-scripts need python3, and a `cc` that has both sanitizers.
+scripts need python3, `stet` on the PATH, and a `cc` that has both sanitizers.

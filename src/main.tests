@@ -138,6 +138,22 @@ test "a counterexample names the modes that its page's declarations add up to" w
   })
 }
 
+test "a counterexample gives the whole of the longest name" with scenarios {
+  var image = Image(["spectrometer-front-end-adc-0", "dsp"])
+  image.map(0, 0, 1, :block_1g, write_bit)
+  image.map(1, 0, 0x4_0000, :block_1g, read_bit)
+  stdout = """
+    alias: two domains reach the physical page at 0x40000000
+      spectrometer-front-end-adc-0 writes it at device address 0x3ffff000, and doesn't share it with dsp
+      dsp reads it at device address 0x0, and doesn't share it with spectrometer-front-end-adc-0
+
+    """
+
+  with_files(image, "", () => {
+    expect run_command("image shares") == CommandResult { exit_code: 1, stdout }
+  })
+}
+
 fn refused(message: Str) -> CommandResult {
   CommandResult { exit_code: 2, stderr: "dma-verify: {message}\n" }
 }
