@@ -74,7 +74,7 @@ physical space, and that each answer stays in range and is true of every page th
 - In a table that passes, two domains reach the same page only if each declares it to the other. A
   domain can write it only if both have declared that this domain may.
 - The search ends, and finds an alias just when there's one, so it never objects to sharing that's
-  allowed.
+  allowed. The two accesses that it reports break the rule with their own rights.
 - Scanning a whole block at once finds the same page as taking its pages in turn. Mapping each of a
   block's pages by itself doesn't change the verdict.
 - No mapping or declaration that's accepted runs past the top of the physical space.
@@ -83,7 +83,7 @@ physical space, and that each answer stays in range and is true of every page th
 - Shares that can be read as UTF-8 are refused just when a line is malformed, names an unknown
   domain or the same one twice, runs past the top, or has a bare carriage return.
 - The counterexample that's printed is the one that the walker confirmed: its page, both domains,
-  their device addresses and rights, and what each declares.
+  their device addresses and rights, and the mode that each one's declarations add up to.
 - Once the command has started, the exit codes 0 to 3 have just the causes given above. Without a
   pass, it only exits with 0 if it has a single argument, which asks for help.
 

@@ -129,6 +129,7 @@ pub fn parse(text: Str, names: [Text], top: Page) -> List<Declaration> {
   domains = Domains(names)
   var declarations = List<Declaration>()
   for index, line in text.lines() {
+    // The list has just the declarations of the lines that have been read.
     invariant are_declarations_of(text.lines()[..index], names, declarations)
 
     (content, _comment) = line.cut('#')
