@@ -16,6 +16,12 @@ None.
 6. No address range wraps past the top of the physical space.
 7. When files are named, exit code 0 means that the table was checked and is isolated.
 8. C code stays within its memory, since every verdict rests on its answers.
+9. With `--all`, a page is listed for two domains just when they break the sharing rules there, and
+   only once for that pair. The exit code is the same as without it.
+10. The report of `--all` is the same whether memory is mapped by blocks or by single pages, apart
+    from the count of mappings.
+11. Dropping the unused pages and narrowing the modes, as the notes of `--all` say, never makes a
+    table that passes fail.
 
 ## Other rules
 - Sharing is between pairs. If three domains reach a page, each of the three pairs has to declare it.
@@ -26,7 +32,13 @@ None.
 - Declarations add up, page by page. `outbound` and `inbound` from one domain to the same partner
   make `read-write`, and `read-only` takes nothing away. A counterexample names the mode that they
   add up to.
-- A declaration that no mapping uses is harmless.
+- A declaration that no mapping uses doesn't change the verdict. `--all` notes it as unused.
 - A bare carriage return is reported ahead of any mistake in a line of the shares, with its line
   counted by line feeds. Shares that aren't UTF-8 are refused for that first.
-- If a table has several aliases, one is reported, and it's the same one on every run.
+- Without `--all`, one alias is reported, and it's the same one on every run. It needn't be the
+  first that `--all` lists, or have the same device addresses.
+- With `--all`, an access that goes from "writes" to "reads and writes" ends an alias, as any other
+  change of rights does.
+- A note counts a page as used even if it's in an alias, and counts a domain as its writer even if
+  the other side doesn't allow that.
+- After `--`, `--all` is a file's name, like any other argument there.
