@@ -125,7 +125,7 @@ fn between(a: Mapping, b: Mapping, shares: Shares) -> Alias? {
   Alias { page, first: access_to(page, a), second: access_to(page, b) }
 }
 
-fn access_to(page: Page, mapping: Mapping) -> Access {
+pub fn access_to(page: Page, mapping: Mapping) -> Access {
   proved require mapping.pages.has(page)
 
   device_page = mapping.device_page + (page - mapping.pages.first)
