@@ -1,7 +1,9 @@
 // A slow model of --all, for tests to check it against. It follows the words of the requirements,
 // one page at a time, in worlds so small that their mappings and lines often meet.
-import ./aliases { Access }
+import ./aliases { Access, Alias }
+import ./declarations { Declaration, Mode }
 import ./pages { Domain, Mapping, PageRange, Rights }
+import ./runs { Run }
 
 pub const domain_count = 3
 
@@ -29,6 +31,25 @@ pub fn mappings_of(entries: [Entry]) -> List<Mapping> {
   })
 }
 
+// If it's `returned`, the partner has a line for the same pages.
+pub data Line { who: Who, to_next: Bool, start: Start, length: Length, mode: Mode, returned: Mode? }
+pub type Lines = List<Line> where it.size <= 10
+
+pub fn declarations_of(lines: [Line]) -> List<Declaration> {
+  var all = List<Declaration>()
+  for line in lines {
+    domain = Domain(line.who)
+    partner = Domain((line.who + if line.to_next { 1 } else { 2 }) % domain_count)
+    range = PageRange { first: line.start, end: line.start + line.length }
+    all.push(Declaration { domain, partner, pages: range, mode: line.mode })
+    if line.returned is some(mode) {
+      all.push(Declaration { domain: partner, partner: domain, pages: range, mode })
+    }
+  }
+
+  all
+}
+
 pub fn access(mappings: [Mapping], domain: Domain, page: Int) -> Access? {
   var ways = List<Access>()
   for mapping in mappings {
@@ -40,4 +61,70 @@ pub fn access(mappings: [Mapping], domain: Domain, page: Int) -> Access? {
 
   ways.sort_by(way => way.device_page)
   ways.first_where(way => way.rights != :read_only) else ways.first()
+}
+
+// What one of a pair does at a page, and whom its lines let write there: itself, and the other.
+data Side { rights: Rights, allows: (Bool, Bool)? }
+
+fn side(declared: [Declaration], way: Access, other: Domain, page: Int) -> Side {
+  lines = declared.filter(line => {
+    line.domain == way.domain
+      and line.partner == other
+      and line.pages.first <= page < line.pages.end
+  })
+
+  if lines.is_empty() { return Side { rights: way.rights, allows: none } }
+  allows = (
+    lines.any(line => line.mode is :outbound | :read_write),
+    lines.any(line => line.mode is :inbound | :read_write),
+  )
+
+  Side { rights: way.rights, allows }
+}
+
+fn consents(mine: Side, theirs: Side) -> Bool {
+  mine.allows is some((me, them))
+    and (me or mine.rights == :read_only)
+    and (them or theirs.rights == :read_only)
+}
+
+// Returns none unless the two domains break the rules at this page.
+fn breach(
+  mappings: [Mapping],
+  declared: [Declaration],
+  a: Domain,
+  b: Domain,
+  page: Int,
+) -> (Side, Side)? {
+  first = side(declared, try access(mappings, a, page), b, page)
+  second = side(declared, try access(mappings, b, page), a, page)
+  if consents(first, second) and consents(second, first) { none } else { (first, second) }
+}
+
+pub fn aliases(mappings: [Mapping], declared: [Declaration]) -> List<Run> {
+  pairs: List<(Domain, Domain)> = [(0, 1), (0, 2), (1, 2)]
+  var found = List<Run>()
+  for page in 0..page_count {
+    for (a, b) in pairs {
+      here = breach(mappings, declared, a, b, page) else continue
+      if breach(mappings, declared, a, b, page - 1) == here { continue }
+
+      var end = page + 1
+      while breach(mappings, declared, a, b, end) == here { end += 1 }
+      first = access(mappings, a, page) else panic("both reach the page")
+      second = access(mappings, b, page) else panic("both reach the page")
+      found.push(Run { alias: Alias { page, first, second }, end })
+    }
+  }
+
+  found
+}
+
+// The same memory, with an entry for each page.
+pub fn single_pages(mappings: [Mapping]) -> List<Mapping> {
+  mappings.flat_map(block => List.filled_by(block.pages.end - block.pages.first, at => Mapping {
+    ..block,
+    device_page: block.device_page + at,
+    pages: PageRange { first: block.pages.first + at, end: block.pages.first + at + 1 },
+  }))
 }

@@ -1,5 +1,5 @@
 // A set of physical pages that can say, in one search, how far a run of its pages goes.
-import ./pages { Page, PageRange }
+import ./pages { Page, PageRange, max_physical_pages }
 
 pub type PageSet { runs: List<PageRange> }
   // The runs are in order, with a gap between any two.
@@ -55,4 +55,16 @@ pub fn PageSet.next_missing(self, start: Page) -> Page {
 
   at = @runs.partition_point(run => run.end <= start)
   if @runs.get(at) is some(run) and run.first <= start { run.end } else { start }
+}
+
+// Returns the first page from `start` on that's in the set, or else the end of all pages.
+pub fn PageSet.next_present(self, start: Page) -> Page {
+  run = @runs.get(@runs.partition_point(each => each.end <= start)) else return max_physical_pages
+  max(run.first, start)
+}
+
+// Returns the first page after `start` at which the set begins or ends, or else the end of all
+// pages.
+pub fn PageSet.next_edge(self, start: Page) -> Page {
+  max(@next_missing(start), @next_present(start))
 }
