@@ -1,4 +1,4 @@
-// dma-verify IMAGE SHARES
+// dma-verify [--all] IMAGE SHARES
 //
 // Exits with 0 if the table is isolated, 1 for an alias, 2 for input that's refused, and 3 if it
 // couldn't give a verdict.
@@ -12,13 +12,15 @@ import ./declarations { are_declarations_of }
 import ./pages
 import ./report
 import ./shares { Shares }
-import ./verifier
+import ./survey { WalkerFault }
+import ./verifier { Audit }
 import ./walker { Table }
 
 // Checks that no physical page is reachable from two domains, unless both declare it as shared.
 data Options {
   image: cli.File,   // the built remapping table
   shares: cli.File,  // lines of DOMAIN PARTNER ADDRESS PAGES read-only|read-write|outbound|inbound
+  all: Bool,         // list every alias, and note the shares that allow more than is needed
 }
 
 Options is cli.Cli { image as "IMAGE", shares as "SHARES" }
@@ -45,13 +47,37 @@ fn load_shares(file: cli.File, names: [Text], top: pages.Page) -> Shares {
   Shares(declared)
 }
 
+fn blame_walker(fault: WalkerFault, names: [Text]) -> Failure {
+  place = "{names[fault.domain]}'s device address {report.address(fault.device_page)}"
+  :no_verdict("the walker has a bug: its answer for {system.unquoted_line(place)} can't be right")
+}
+
+fn blame_output(e: io.Error) -> Failure { :no_verdict("the verdict couldn't be written: {e}") }
+
+// The list can be far larger than the table, so it's written a batch at a time. `io.with_stdout`
+// would do that too, but it exits with 141 on a closed pipe.
+fn print_audit(audit: Audit, names: [Text], shared: Shares) {
+  for batch in audit.runs.chunks(1000) { io.write_stdout(report.runs_text(batch, names, shared)) }
+  io.write_stdout(report.last_line(audit, names, shared))
+}
+
+spec fn has_passed() -> Bool {
+  verifier.verify returned :isolated(_)
+    or any verifier.audit returned audit { audit.runs.is_empty() }
+}
+
+spec fn has_found_alias() -> Bool {
+  verifier.verify returned :aliased(_)
+    or any verifier.audit returned audit { not audit.runs.is_empty() }
+}
+
 fn run(options: Options) -> u8 {
   // A firmware build goes by the exit code, which is 0 just when the verifier passed the table.
-  claim if succeeds { (result == 0) == (verifier.verify returned :isolated(_)) }
+  claim if succeeds { (result == 0) == has_passed() }
 
   // What's printed is the verifier's one verdict, with the table's names for the domains.
-  claim verifier.verify.calls.size <= 1
-  claim if succeeds {
+  claim verifier.verify.calls.size + verifier.audit.calls.size <= 1
+  claim if succeeds and not options.all {
     io.printed() is some(words) and any verifier.verify(_, shared) returned verdict {
       any Table.domain_names returned names {
         report.tells(words, verdict, names, shared.declarations)
@@ -90,17 +116,14 @@ fn run(options: Options) -> u8 {
   table = load_table(options.image)
   names = table.domain_names()
   shared = load_shares(options.shares, names, table.physical_pages())
-  verdict = verifier.verify(table, shared) catch e {
-    place = "{names[e.domain]}'s device address {report.address(e.device_page)}"
-    fail Failure.no_verdict(
-      "the walker has a bug: its answer for {system.unquoted_line(place)} can't be right"
-    )
+  if options.all {
+    audit = verifier.audit(table, shared) catch e { fail blame_walker(e, names) }
+    print_audit(audit, names, shared) catch e { fail blame_output(e) }
+    return if audit.runs.is_empty() { 0 } else { 1 }
   }
 
-  io.write_stdout(report.text(verdict, names, shared)) catch e {
-    fail Failure.no_verdict("the verdict couldn't be written: {e}")
-  }
-
+  verdict = verifier.verify(table, shared) catch e { fail blame_walker(e, names) }
+  io.write_stdout(report.text(verdict, names, shared)) catch e { fail blame_output(e) }
   if verdict is :isolated(_) { 0 } else { 1 }
 }
 
@@ -121,11 +144,8 @@ fn main() -> u8 {
 
   // Each exit code has just the causes that README.md gives it.
   claim result <= 3
-  claim if result == 0 {
-    verifier.verify returned :isolated(_) or only_asks_for_help()
-  }
-
-  claim if result == 1 { verifier.verify returned :aliased(_) }
+  claim if result == 0 { has_passed() or only_asks_for_help() }
+  claim if result == 1 { has_found_alias() }
   claim (result == 2)
     == ((cli.read failed _ and not only_asks_for_help())
       or io.read failed _
@@ -133,7 +153,10 @@ fn main() -> u8 {
       or io.read_text failed _
       or declarations.parse failed _)
   claim (result == 3)
-    == (Table.load failed :out_of_memory or verifier.verify failed _ or io.write_stdout failed _)
+    == (Table.load failed :out_of_memory
+      or verifier.verify failed _
+      or verifier.audit failed _
+      or io.write_stdout failed _)
 
   options = cli.read<Options>("dma-verify", prints_help: false) catch e {
     // The help exits with 0, which a build that named its files would take for a pass.

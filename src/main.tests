@@ -1,7 +1,7 @@
 // These tests run the real main, with the real walker, on a simulated machine.
 import server/scenarios { CommandResult, run_command, start_command, write_file }
 import ./images { Image, read_bit, write_bit }
-import ./walker { LoadError, Translation }
+import ./walker { LoadError, Target, Translation }
 
 // The camera has a 2 MiB block. The DSP reads one page of it, and has a page of its own.
 fn instrument() -> Image {
@@ -254,6 +254,191 @@ test "a walker that runs out of memory gives no verdict, and doesn't blame the i
 test "a verdict that can't be written isn't a pass" with scenarios {
   with_files(instrument(), both_sides, () => {
     process = start_command("image shares")
+    process.close_output()
+    expect process.wait_for_exit(1m) == 3
+  })
+}
+
+test "--all lists every alias, whatever entries and device addresses it spans" with scenarios {
+  var image = Image(["camera", "dsp", "net"], 40)
+  image.map(0, 0, 0x4_0000, :block_1g)
+  image.map(1, 0x200, 0x5_0000, :block_2m)
+  image.map(1, 7, 0x5_0200)
+  image.map(1, 3, 0x5_0201)
+  image.map(2, 0, 1, :block_1g, read_bit)
+  stdout = """
+    alias: two domains reach the physical page at 0x40000000
+      camera reads and writes it at device address 0x0, and doesn't share it with net
+      net reads it at device address 0x3ffff000, and doesn't share it with camera
+    alias: two domains reach the physical page at 0x50000000 (first of 514, through 0x50201fff)
+      camera reads and writes it at device address 0x10000000, and doesn't share it with dsp
+      dsp reads and writes it at device address 0x200000, and doesn't share it with camera
+    escaping: 515 pages, in 2 aliases
+
+    """
+
+  with_files(image, "", () => {
+    expect run_command("--all image shares") == CommandResult { exit_code: 1, stdout }
+  })
+}
+
+test "--all starts another alias where a declared mode changes" with scenarios {
+  var image = Image(["camera", "dsp"], 40)
+  image.map(0, 0, 0x100, :block_1g)
+  image.map(1, 0, 0x4_0000, :block_1g, read_bit)
+  shares = """
+    camera dsp 0x40010000 4 outbound
+    dsp camera 0x40010000 2 inbound
+    dsp camera 0x40020000 1 read-only
+    dsp camera 0x40021000 2 read-only
+    """
+
+  stdout = """
+    alias: two domains reach the physical page at 0x40000000 (first of 16, through 0x4000ffff)
+      camera reads and writes it at device address 0x3ff00000, and doesn't share it with dsp
+      dsp reads it at device address 0x0, and doesn't share it with camera
+    alias: two domains reach the physical page at 0x40012000 (first of 2, through 0x40013fff)
+      camera reads and writes it at device address 0x3ff12000, and shares it outbound with dsp
+      dsp reads it at device address 0x12000, and doesn't share it with camera
+    alias: two domains reach the physical page at 0x40014000 (first of 12, through 0x4001ffff)
+      camera reads and writes it at device address 0x3ff14000, and doesn't share it with dsp
+      dsp reads it at device address 0x14000, and doesn't share it with camera
+    alias: two domains reach the physical page at 0x40020000 (first of 3, through 0x40022fff)
+      camera reads and writes it at device address 0x3ff20000, and doesn't share it with dsp
+      dsp reads it at device address 0x20000, and shares it read-only with camera
+    alias: two domains reach the physical page at 0x40023000 (first of 221, through 0x400fffff)
+      camera reads and writes it at device address 0x3ff23000, and doesn't share it with dsp
+      dsp reads it at device address 0x23000, and doesn't share it with camera
+    escaping: 254 pages, in 5 aliases
+
+    """
+
+  with_files(image, shares, () => {
+    expect run_command("image --all shares") == CommandResult { exit_code: 1, stdout }
+  })
+}
+
+test "--all prints the lowest address that can write, or else the lowest" with scenarios {
+  var image = Image(["camera", "dsp"], 40)
+  image.map(0, 1, 0x10, rights: read_bit)
+  image.map(0, 2, 0x11, rights: read_bit)
+  image.map(0, 3, 0x12, rights: read_bit)
+  image.map(0, 4, 0x13, rights: read_bit)
+  image.map(0, 5, 0x14)
+  image.map(0, 6, 0x12, rights: write_bit)
+  image.map(0, 7, 0x12)
+  image.map(0, 8, 0x13, rights: write_bit)
+  image.map(0, 9, 0x10, rights: read_bit)
+  image.map(1, 0x4_0000, 0, :block_1g, read_bit)
+  image.map(1, 0x8_0000, 0x10, :block_1g, read_bit)
+  stdout = """
+    alias: two domains reach the physical page at 0x10000 (first of 2, through 0x11fff)
+      camera reads it at device address 0x1000, and doesn't share it with dsp
+      dsp reads it at device address 0x40010000, and doesn't share it with camera
+    alias: two domains reach the physical page at 0x12000 (first of 2, through 0x13fff)
+      camera writes it at device address 0x6000, and doesn't share it with dsp
+      dsp reads it at device address 0x40012000, and doesn't share it with camera
+    alias: two domains reach the physical page at 0x14000
+      camera reads and writes it at device address 0x5000, and doesn't share it with dsp
+      dsp reads it at device address 0x40014000, and doesn't share it with camera
+    escaping: 5 pages, in 3 aliases
+
+    """
+
+  with_files(image, "", () => {
+    expect run_command("--all image shares") == CommandResult { exit_code: 1, stdout }
+  })
+}
+
+test "--all sorts by the image's order, and counts a page once" with scenarios {
+  var image = Image(["net", "dsp", "camera"], 31)
+  image.map(0, 0, 0x4_0000, :block_1g, read_bit)
+  image.map(1, 0x4_0000, 0x4_0000, :block_1g, read_bit)
+  image.map(2, 0x200, 0x7_f000, :block_2m, read_bit)
+  stdout = """
+    alias: two domains reach the physical page at 0x40000000 (first of 262,144, through 0x7fffffff)
+      net reads it at device address 0x0, and doesn't share it with dsp
+      dsp reads it at device address 0x40000000, and doesn't share it with net
+    alias: two domains reach the physical page at 0x7f000000 (first of 512, through 0x7f1fffff)
+      net reads it at device address 0x3f000000, and doesn't share it with camera
+      camera reads it at device address 0x200000, and doesn't share it with net
+    alias: two domains reach the physical page at 0x7f000000 (first of 512, through 0x7f1fffff)
+      dsp reads it at device address 0x7f000000, and doesn't share it with camera
+      camera reads it at device address 0x200000, and doesn't share it with dsp
+    escaping: 262,144 pages, in 3 aliases
+
+    """
+
+  with_files(image, "", () => {
+    expect run_command("--all image shares") == CommandResult { exit_code: 1, stdout }
+  })
+}
+
+test "--all prints only the last line if there's nothing to report" with scenarios {
+  var image = Image(["camera", "dsp"], 40)
+  image.map(0, 0, 1, :block_1g)
+  image.map(1, 0, 0x4_0000, :block_1g, read_bit)
+  shares = """
+    camera dsp 0x40000000 1 outbound
+    dsp camera 0x40000000 1 inbound
+    """
+
+  stdout = """
+    isolated: no page escapes its owner (2 domains, 2 mappings)
+
+    """
+
+  with_files(image, shares, () => {
+    expect run_command("--all image shares") == CommandResult { stdout }
+  })
+}
+
+test "--all refuses what's refused without it" with scenarios {
+  var image = Image(["camera", "dsp"], 40)
+  image.map(0, 0, 1, :block_1g)
+  image.map(1, 0, 0x4_0000, :block_1g, read_bit)
+  shares = """
+    camera dsp 0x50000000 1 outbound
+    dsp usb 0x40000000 1 inbound
+    """
+
+  with_files(image, shares, () => {
+    expect run_command("--all image shares")
+      == refused("shares: line 2: the image has no such partner")
+  })
+}
+
+test "the help names --all, and isn't given along with it" with scenarios {
+  with_files(ring(), "", () => {
+    expect run_command("--help").stdout.contains("--all")
+    expect run_command(each("--all -h", "--help --all", "--all image shares -h"))
+      == refused("-h or --help has to be the only argument (see --help)")
+  })
+}
+
+test "--all lists nothing if the walker doesn't confirm one of its addresses" with scenarios {
+  // Both domains map their first two device pages, to two physical pages that are apart.
+  answers =
+    [5, 7].map(page => Translation { target: Target { page, rights: :read_only }, page_count: 1 })
+  for _ in 0..2 {
+    for answer in answers { Table.translate.answer_next(answer) }
+    Table.translate.answer_next(Translation { target: none, page_count: pages.device_pages - 2 })
+  }
+
+  wrong = each(0..4)
+  for at in 0..wrong { Table.translate.answer_next(answers[at / 2]) }
+  Table.translate.answer_next(Translation { target: none, page_count: 1 })
+
+  place = "{["camera", "dsp"][wrong % 2]}'s device address {["0x0", "0x1000"][wrong / 2]}"
+  stderr = "dma-verify: the walker has a bug: its answer for {place} can't be right\n"
+  with_files(ring(), "", () => {
+    expect run_command("--all image shares") == CommandResult { exit_code: 3, stderr }
+  })
+}
+
+test "a report of --all that can't be written gives no verdict" with scenarios {
+  with_files(ring(), each("", one_way), () => {
+    process = start_command("--all image shares")
     process.close_output()
     expect process.wait_for_exit(1m) == 3
   })

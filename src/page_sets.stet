@@ -68,3 +68,5 @@ pub fn PageSet.next_present(self, start: Page) -> Page {
 pub fn PageSet.next_edge(self, start: Page) -> Page {
   max(@next_missing(start), @next_present(start))
 }
+
+pub fn PageSet.page_count(self) -> Int { @runs.sum(run => run.end - run.first) }

@@ -1,10 +1,12 @@
-// Puts a verdict into words.
+// Puts a verdict, or the findings of --all, into words.
 import ./aliases { Access, Alias }
 import ./contents { declares }
 import ./declarations { Declaration }
-import ./pages { Domain, Page, Rights, page_bytes }
+import ./page_sets { PageSet }
+import ./pages { Domain, Page, PageRange, Rights, page_bytes }
+import ./runs { Run }
 import ./shares { Shares }
-import ./verifier { Verdict }
+import ./verifier { Audit, Verdict }
 
 pub fn address(page: Page) -> Text {
   claim result.starts_with("0x") and result[2..].parse_digits(16) == page * 0x1000
@@ -80,12 +82,37 @@ pub fn text(verdict: Verdict, names: [Text], shares: Shares) -> Text {
       domains = names.size.with_noun("domain", "domains")
       "isolated: no page escapes its owner ({domains}, {mapping_count.with_noun("mapping", "mappings")})\n"
     }
-    :aliased(alias) => {
-      "alias: two domains reach the physical page at {address(alias.page)}\n"
-        + side(alias.first, alias.second.domain, alias.page, names, shares)
-        + side(alias.second, alias.first.domain, alias.page, names, shares)
-    }
+    :aliased(alias) => alias_text(alias, "", names, shares)
   }
+}
+
+pub fn runs_text(found: [Run], names: [Text], shares: Shares) -> Text {
+  var words = ""
+  for run in found { words.add(run_text(run, names, shares)) }
+  words
+}
+
+fn run_text(run: Run, names: [Text], shares: Shares) -> Text {
+  count = run.end - run.alias.page
+  if count == 1 { return alias_text(run.alias, "", names, shares) }
+
+  last_byte = run.end * page_bytes - 1
+  extent = " (first of {count.with_commas()}, through 0x{last_byte.hex(1)})"
+  alias_text(run.alias, extent, names, shares)
+}
+
+pub fn last_line(audit: Audit, names: [Text], shares: Shares) -> Text {
+  if audit.runs.is_empty() { return text(:isolated(audit.mapping_count), names, shares) }
+
+  escaping = PageSet.of(audit.runs.map(run => PageRange { first: run.alias.page, end: run.end }))
+  page_count = escaping.page_count().with_noun("page", "pages")
+  "escaping: {page_count}, in {audit.runs.size.with_noun("alias", "aliases")}\n"
+}
+
+fn alias_text(alias: Alias, extent: Str, names: [Text], shares: Shares) -> Text {
+  "alias: two domains reach the physical page at {address(alias.page)}{extent}\n"
+    + side(alias.first, alias.second.domain, alias.page, names, shares)
+    + side(alias.second, alias.first.domain, alias.page, names, shares)
 }
 
 fn side(access: Access, other: Domain, page: Page, names: [Text], shares: Shares) -> Text {

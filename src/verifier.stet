@@ -3,11 +3,16 @@ import ./aliases { Access, Alias, is_forbidden, is_isolated }
 import ./contents { Contents, translations_are_true, walker_is_true_to }
 import ./declarations { Declaration }
 import ./pages { Domain, Page, device_pages }
+import ./reach { Reach }
+import ./runs { Run }
 import ./shares { Shares }
 import ./survey { WalkerFault, has_every_answer, was_covered }
 import ./walker { Table, Target }
 
 pub type Verdict = isolated(mapping_count: Size) | aliased(Alias)
+
+// All that --all reports. The table passes if there are no runs.
+pub data Audit { mapping_count: Size, runs: List<Run> }
 
 // The walker was asked about this very address, and gave this page and these rights.
 spec fn was_translated(access: Access, page: Page) -> Bool {
@@ -82,6 +87,17 @@ pub fn verify(table: Table, shares: Shares) -> Verdict {
   confirm(table, alias.first, alias.page)
   confirm(table, alias.second, alias.page)
   :aliased(alias)
+}
+
+pub fn audit(table: Table, shares: Shares) -> Audit {
+  mappings = survey.mappings(table, Domain(table.domain_names().size), table.physical_pages())
+  found = runs.list(Reach(mappings), shares)
+  for run in found {
+    confirm(table, run.alias.first, run.alias.page)
+    confirm(table, run.alias.second, run.alias.page)
+  }
+
+  Audit { mapping_count: mappings.size, runs: found }
 }
 
 // An address inside a block was worked out from the block's start, so ask about the address itself.
