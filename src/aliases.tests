@@ -15,7 +15,7 @@ fn declared(
   end: Page,
   mode: Mode = :read_write,
 ) -> Declaration {
-  Declaration { domain, partner, pages: PageRange { first, end }, mode }
+  Declaration { line_number: 1, domain, partner, pages: PageRange { first, end }, mode }
 }
 
 fn escaped_page(mappings: [Mapping], declarations: [Declaration]) -> Page? {

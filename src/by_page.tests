@@ -41,9 +41,22 @@ pub fn declarations_of(lines: [Line]) -> List<Declaration> {
     domain = Domain(line.who)
     partner = Domain((line.who + if line.to_next { 1 } else { 2 }) % domain_count)
     range = PageRange { first: line.start, end: line.start + line.length }
-    all.push(Declaration { domain, partner, pages: range, mode: line.mode })
+    all.push(Declaration {
+      line_number: all.size + 1,
+      domain,
+      partner,
+      pages: range,
+      mode: line.mode,
+    })
+
     if line.returned is some(mode) {
-      all.push(Declaration { domain: partner, partner: domain, pages: range, mode })
+      all.push(Declaration {
+        line_number: all.size + 1,
+        domain: partner,
+        partner: domain,
+        pages: range,
+        mode,
+      })
     }
   }
 

@@ -21,7 +21,13 @@ pub table mode_allowing(domain_writes: Bool, partner_writes: Bool) -> Mode {
 // The mode in which the partner allows the same writers.
 pub fn Mode.reversed(self) -> Mode { mode_allowing(@lets_partner_write, @lets_domain_write) }
 
-pub data Declaration { domain: Domain, partner: Domain, pages: PageRange, mode: Mode }
+pub data Declaration {
+  line_number: Int,
+  domain: Domain,
+  partner: Domain,
+  pages: PageRange,
+  mode: Mode,
+}
 
 pub table Problem | message: LogLine {
   bare_return     | "a carriage return has to be directly followed by a line feed"
@@ -72,13 +78,16 @@ spec fn spells_range(address: [u8], count: [u8], range: PageRange) -> Bool {
     and page_count == range.end - range.first
 }
 
-// The declarations are those of the lines. None is made up, changed or left out.
+// The declarations are those of the lines. None is made up, changed or left out, and each has its
+// line's number.
 pub spec fn are_declarations_of(lines: [Str], names: [Text], declarations: [Declaration]) -> Bool {
   (every declaration in declarations {
-    any line in lines { states(line, names, declaration) }
+    1 <= declaration.line_number <= lines.size
+      and states(lines[declaration.line_number - 1], names, declaration)
   })
-    and every line in lines {
-      is_empty_line(line) or any declaration in declarations { states(line, names, declaration) }
+    and every at in 0..lines.size {
+      is_empty_line(lines[at])
+        or any declaration in declarations { declaration.line_number == at + 1 }
     }
 }
 
@@ -134,7 +143,7 @@ pub fn parse(text: Str, names: [Text], top: Page) -> List<Declaration> {
 
     (content, _comment) = line.cut('#')
     if content.is_blank() { continue }
-    declaration = parse_line(content, domains, top) catch problem {
+    declaration = parse_line(content, index + 1, domains, top) catch problem {
       fail BadLine { line_number: index + 1, problem }
     }
 
@@ -156,7 +165,8 @@ fn Domains.new(names: [Text]) -> Domains {
   Domains { names, by_name }
 }
 
-fn parse_line(line: Str, domains: Domains, top: Page) -> Declaration {
+fn parse_line(line: Str, line_number: Int, domains: Domains, top: Page) -> Declaration {
+  claim if succeeds { result.line_number == line_number }
   claim if succeeds {
     spells(line.word_list(), domains.names, result) and result.pages.end <= top
   }
@@ -175,7 +185,7 @@ fn parse_line(line: Str, domains: Domains, top: Page) -> Declaration {
 
   range = parse_range(address, count, top)
   mode = Mode.all.first_where(each => each.word == mode_word) else fail Problem.bad_mode
-  Declaration { domain, partner, pages: range, mode }
+  Declaration { line_number, domain, partner, pages: range, mode }
 }
 
 fn parse_range(address: Str, count: Str, top: Page) -> PageRange {

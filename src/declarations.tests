@@ -6,16 +6,23 @@ fn problem_in(line: Str) -> Problem? {
   none
 }
 
-test "lines are read in order, without comments and blank lines" {
+test "lines are read in order, with their numbers, and without comments and blank lines" {
   text = "# rings\n\ncamera dsp 0x8000A000 4 read-write  # out\r\n \tnet\tcamera 0x0 1 read-only"
   expect parse(text, names, top) == [
     Declaration {
+      line_number: 3,
       domain: 0,
       partner: 1,
       pages: PageRange { first: 0x8000a, end: 0x8000e },
       mode: :read_write,
     },
-    Declaration { domain: 2, partner: 0, pages: PageRange { first: 0, end: 1 }, mode: :read_only },
+    Declaration {
+      line_number: 4,
+      domain: 2,
+      partner: 0,
+      pages: PageRange { first: 0, end: 1 },
+      mode: :read_only,
+    },
   ]
 
   expect parse("", names, top).is_empty()
@@ -63,7 +70,8 @@ test "a range may end at the top of the physical space, but not past it" {
 test "a declaration that's written out reads back" (first: u16, extra: u16, mode: Mode) {
   line = "net dsp 0x{(Int(first) * 4096).hex(1)} {Int(extra) + 1} {mode.word}"
   range = PageRange { first, end: Int(first) + extra + 1 }
-  expect parse(line, names, top) == [Declaration { domain: 2, partner: 1, pages: range, mode }]
+  expect parse(line, names, top)
+    == [Declaration { line_number: 1, domain: 2, partner: 1, pages: range, mode }]
 }
 
 table Ending | text: Str | is_allowed: Bool {

@@ -7,7 +7,7 @@ fn mapped(domain: Domain, device_page: Int, first: Page, end: Page, rights: Righ
 }
 
 fn declared(domain: Domain, partner: Domain, first: Page, end: Page, mode: Mode) -> Declaration {
-  Declaration { domain, partner, pages: PageRange { first, end }, mode }
+  Declaration { line_number: 1, domain, partner, pages: PageRange { first, end }, mode }
 }
 
 fn bounds(mappings: [Mapping], declarations: [Declaration]) -> List<(Int, Int)> {

@@ -1,5 +1,5 @@
 fn declared(domain: Domain, partner: Domain, first: Page, end: Page, mode: Mode) -> Declaration {
-  Declaration { domain, partner, pages: PageRange { first, end }, mode }
+  Declaration { line_number: 1, domain, partner, pages: PageRange { first, end }, mode }
 }
 
 const block = PageRange { first: 1000, end: 1512 }

@@ -78,9 +78,22 @@ fn declarations_of(lines: [Line], bounds: [Int]) -> List<Declaration> {
       end: bounds[max(line.from, line.to)] + 1,
     }
 
-    all.push(Declaration { domain, partner, pages: range, mode: line.mode })
+    all.push(Declaration {
+      line_number: all.size + 1,
+      domain,
+      partner,
+      pages: range,
+      mode: line.mode,
+    })
+
     if line.returned is some(mode) {
-      all.push(Declaration { domain: partner, partner: domain, pages: range, mode })
+      all.push(Declaration {
+        line_number: all.size + 1,
+        domain: partner,
+        partner: domain,
+        pages: range,
+        mode,
+      })
     }
   }
 
