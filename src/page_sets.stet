@@ -70,3 +70,40 @@ pub fn PageSet.next_edge(self, start: Page) -> Page {
 }
 
 pub fn PageSet.page_count(self) -> Int { @runs.sum(run => run.end - run.first) }
+
+// The pages that are in all three. It skips from each set's next page to the others', so a large
+// set costs little where a small one has nothing.
+pub fn PageSet.common_to(a: PageSet, b: PageSet, c: PageSet) -> PageSet {
+  var runs = List<PageRange>(), page: Page = 0
+  while page < max_physical_pages {
+    end = min(a.next_missing(page), min(b.next_missing(page), c.next_missing(page)))
+    if end > page {
+      append(edit runs, PageRange { first: page, end })
+      page = end
+    } else {
+      page = max(a.next_present(page), max(b.next_present(page), c.next_present(page)))
+    }
+  }
+
+  PageSet { runs }
+}
+
+pub fn PageSet.meets(self, range: PageRange) -> Bool { @next_present(range.first) < range.end }
+
+// A set that can count its pages in any range by two searches. `totals[i]` counts its first i runs.
+pub type CountedSet { pub readonly set: PageSet, totals: List<Int> }
+
+pub fn CountedSet.new(take set: PageSet) -> CountedSet {
+  var totals: List<Int> = [0]
+  for at, run in set.runs { totals.push(totals[at] + (run.end - run.first)) }
+  CountedSet { set, totals }
+}
+
+pub fn CountedSet.count_in(self, range: PageRange) -> Int {
+  @count_below(range.end) - @count_below(range.first)
+}
+
+fn CountedSet.count_below(self, page: Page) -> Int {
+  at = @set.runs.partition_point(run => run.end <= page)
+  @totals[at] + if @set.runs.get(at) is some(run) { max(page - run.first, 0) } else { 0 }
+}
