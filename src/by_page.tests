@@ -2,7 +2,8 @@
 // one page at a time, in worlds so small that their mappings and lines often meet.
 import ./aliases { Access, Alias }
 import ./declarations { Declaration, Mode }
-import ./pages { Domain, Mapping, PageRange, Rights }
+import ./notes { Note, Unused }
+import ./pages { Domain, Mapping, Page, PageRange, Rights }
 import ./runs { Run }
 
 pub const domain_count = 3
@@ -128,6 +129,44 @@ pub fn aliases(mappings: [Mapping], declared: [Declaration]) -> List<Run> {
       second = access(mappings, b, page) else panic("both reach the page")
       found.push(Run { alias: Alias { page, first, second }, end })
     }
+  }
+
+  found
+}
+
+fn pages_of(line: Declaration) -> List<Page> {
+  List.filled_by(line.pages.end - line.pages.first, at => Page(line.pages.first + at))
+}
+
+pub fn used_pages(mappings: [Mapping], line: Declaration) -> List<Page> {
+  pages_of(line).filter(page => {
+    access(mappings, line.domain, page) is not none
+      and access(mappings, line.partner, page) is not none
+  })
+}
+
+fn writes_any(mappings: [Mapping], domain: Domain, used: [Page]) -> Bool {
+  used.any(page => access(mappings, domain, page)?.rights is some(:write_only | :read_write))
+}
+
+pub fn notes(mappings: [Mapping], declared: [Declaration]) -> List<Note> {
+  var found = List<Note>()
+  for line in declared {
+    used = used_pages(mappings, line)
+    others = pages_of(line).filter(page => not used.has(page))
+    unused = others.min().map(first => Unused { count: others.size, first })
+
+    var mode = line.mode
+    if not writes_any(mappings, line.domain, used) {
+      if mode == :read_write { mode = :inbound } else if mode == :outbound { mode = :read_only }
+    }
+
+    if not writes_any(mappings, line.partner, used) {
+      if mode == :read_write { mode = :outbound } else if mode == :inbound { mode = :read_only }
+    }
+
+    narrower: Mode? = if used.is_empty() or mode == line.mode { none } else { mode }
+    if unused is not none or narrower is not none { found.push(Note { line, unused, narrower }) }
   }
 
   found
