@@ -58,6 +58,7 @@ fn blame_output(e: io.Error) -> Failure { :no_verdict("the verdict couldn't be w
 // would do that too, but it exits with 141 on a closed pipe.
 fn print_audit(audit: Audit, names: [Text], shared: Shares) {
   for batch in audit.runs.chunks(1000) { io.write_stdout(report.runs_text(batch, names, shared)) }
+  for batch in audit.notes.chunks(1000) { io.write_stdout(report.notes_text(batch)) }
   io.write_stdout(report.last_line(audit, names, shared))
 }
 

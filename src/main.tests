@@ -374,6 +374,76 @@ test "--all sorts by the image's order, and counts a page once" with scenarios {
   })
 }
 
+test "--all notes unused pages and wide modes in a table that passes" with scenarios {
+  var image = Image(["camera", "dsp", "net"], 40)
+  image.map(0, 0, 2, :block_1g)
+  image.map(1, 0, 0x4_0000, :block_1g, read_bit)
+  image.map(2, 0, 0x10_0000, :block_1g)
+  shares = """
+    # the ring
+    camera dsp 0x40000000 2 read-write
+
+    dsp camera 0x40000000 4096 read-write
+    dsp camera 0x40001000 1 outbound
+    dsp camera 0x40000000 2 inbound
+    net camera 0x100000000 1 read-write  # no longer mapped
+    """
+
+  stdout = """
+    too wide: line 2: outbound would do
+    unused: line 4: 4,094 of 4,096 pages, first 0x40002000
+    too wide: line 4: inbound would do
+    too wide: line 5: read-only would do
+    unused: line 7: 1 of 1 page, first 0x100000000
+    isolated: no page escapes its owner (3 domains, 3 mappings)
+
+    """
+
+  with_files(image, shares, () => {
+    expect run_command("--all image shares") == CommandResult { stdout }
+  })
+}
+
+test "--all prints its notes between the aliases and the last line" with scenarios {
+  var image = Image(["camera", "dsp"], 40)
+  image.map(0, 0, 0, :block_1g)
+  image.map(1, 0, 0x10, rights: read_bit)
+  image.map(1, 1, 0x11)
+  image.map(1, 2, 0x13, rights: read_bit)
+  shares = """
+    camera dsp 0x10000 5 read-write
+    dsp camera 0x10000 4 inbound
+    dsp camera 0x13000 1 read-write
+    """
+
+  stdout = """
+    alias: two domains reach the physical page at 0x11000
+      camera reads and writes it at device address 0x11000, and shares it read-write with dsp
+      dsp reads and writes it at device address 0x1000, and shares it inbound with camera
+    unused: line 1: 2 of 5 pages, first 0x12000
+    unused: line 2: 1 of 4 pages, first 0x12000
+    too wide: line 3: inbound would do
+    escaping: 1 page, in 1 alias
+
+    """
+
+  with_files(image, shares, () => {
+    expect run_command("image shares --all") == CommandResult { exit_code: 1, stdout }
+  })
+}
+
+test "a note's line number has no commas" with scenarios {
+  stdout = """
+    unused: line 1235: 1,000 of 1,000 pages, first 0x0
+    isolated: no page escapes its owner (2 domains, 0 mappings)
+
+    """
+
+  with_files(Image(["camera", "dsp"]), "\r\n".repeat(1234) + "dsp camera 0x0 1000 inbound", () => {
+    expect run_command("--all image shares") == CommandResult { stdout }
+  })
+}
+
 test "--all prints only the last line if there's nothing to report" with scenarios {
   var image = Image(["camera", "dsp"], 40)
   image.map(0, 0, 1, :block_1g)

@@ -2,6 +2,7 @@
 import ./aliases { Access, Alias }
 import ./contents { declares }
 import ./declarations { Declaration }
+import ./notes { Note }
 import ./page_sets { PageSet }
 import ./pages { Domain, Page, PageRange, Rights, page_bytes }
 import ./runs { Run }
@@ -99,6 +100,24 @@ fn run_text(run: Run, names: [Text], shares: Shares) -> Text {
   last_byte = run.end * page_bytes - 1
   extent = " (first of {count.with_commas()}, through 0x{last_byte.hex(1)})"
   alias_text(run.alias, extent, names, shares)
+}
+
+pub fn notes_text(found: [Note]) -> Text {
+  var words = ""
+  for note in found {
+    line = note.line
+    if note.unused is some(unused) {
+      total = (line.pages.end - line.pages.first).with_noun("page", "pages")
+      amount = "{unused.count.with_commas()} of {total}"
+      words.add("unused: line {line.line_number}: {amount}, first {address(unused.first)}\n")
+    }
+
+    if note.narrower is some(mode) {
+      words.add("too wide: line {line.line_number}: {mode.word} would do\n")
+    }
+  }
+
+  words
 }
 
 pub fn last_line(audit: Audit, names: [Text], shares: Shares) -> Text {

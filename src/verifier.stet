@@ -2,6 +2,7 @@
 import ./aliases { Access, Alias, is_forbidden, is_isolated }
 import ./contents { Contents, translations_are_true, walker_is_true_to }
 import ./declarations { Declaration }
+import ./notes { Note }
 import ./pages { Domain, Page, device_pages }
 import ./reach { Reach }
 import ./runs { Run }
@@ -12,7 +13,7 @@ import ./walker { Table, Target }
 pub type Verdict = isolated(mapping_count: Size) | aliased(Alias)
 
 // All that --all reports. The table passes if there are no runs.
-pub data Audit { mapping_count: Size, runs: List<Run> }
+pub data Audit { mapping_count: Size, runs: List<Run>, notes: List<Note> }
 
 // The walker was asked about this very address, and gave this page and these rights.
 spec fn was_translated(access: Access, page: Page) -> Bool {
@@ -97,7 +98,11 @@ pub fn audit(table: Table, shares: Shares) -> Audit {
     confirm(table, run.alias.second, run.alias.page)
   }
 
-  Audit { mapping_count: mappings.size, runs: found }
+  Audit {
+    mapping_count: mappings.size,
+    runs: found,
+    notes: notes.list(shares.declarations, mappings),
+  }
 }
 
 // An address inside a block was worked out from the block's start, so ask about the address itself.
