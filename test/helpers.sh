@@ -3,13 +3,16 @@ example=$(dirname "$0")/../example
 
 build_image() { python3 "$example/build_image.py"; }
 
-# Runs the built program on an image and its shares. Checks its exit code, and that what it prints
-# on both streams is this function's standard input. If $max_seconds is set, it has to end in time.
+# expect_verdict CODE ARGUMENT... runs the built program. Checks its exit code, and that what it
+# prints on both streams is this function's standard input. If $max_seconds is set, it has to end in
+# time.
 expect_verdict() {
+  expected=$1
+  shift
   code=0
-  timeout "${max_seconds:-0}" "$PROGRAM" "$2" "$3" > printed 2>&1 < /dev/null || code=$?
+  timeout "${max_seconds:-0}" "$PROGRAM" "$@" > printed 2>&1 < /dev/null || code=$?
   diff - printed
-  [ "$code" = "$1" ] || { echo "$2 $3: expected exit code $1, but got $code"; exit 1; }
+  [ "$code" = "$expected" ] || { echo "$*: expected exit code $expected, but got $code"; exit 1; }
 }
 
 # Builds ./check_walker as strict standard C, with any more options for the compiler.

@@ -16,6 +16,19 @@ alias: two domains reach the physical page at 0x80003000
   dsp reads and writes it at device address 0x5000, and shares it read-only with camera
 END
 
+echo 'network dsp 0xa0000000 512 outbound' >> narrow
+expect_verdict 1 --all image narrow <<END
+alias: two domains reach the physical page at 0x80003000 (first of 2, through 0x80004fff)
+  camera reads and writes it at device address 0x203000, and shares it read-write with dsp
+  dsp reads and writes it at device address 0x5000, and shares it read-only with camera
+unused: line 6: 512 of 512 pages, first 0xa0000000
+escaping: 2 pages, in 1 alias
+END
+
+expect_verdict 0 image shares --all <<END
+isolated: no page escapes its owner (3 domains, 7 mappings)
+END
+
 tr '\n' '\r' < shares > returns
 expect_verdict 2 image returns <<END
 dma-verify: returns: line 1: a carriage return has to be directly followed by a line feed
