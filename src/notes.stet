@@ -55,11 +55,10 @@ fn footprint_of(mappings: [Mapping]) -> Footprint {
 
 fn usage_of(lines: [Declaration], domain: Footprint, partner: Footprint) -> Usage {
   declared = PageSet.of(lines.map(line => line.pages))
-  Usage {
-    used: CountedSet(PageSet.common_to(declared, domain.reached, partner.reached)),
-    domain_writes: PageSet.common_to(declared, domain.writable, partner.reached),
-    partner_writes: PageSet.common_to(declared, domain.reached, partner.writable),
-  }
+  used = PageSet.common_to(declared, domain.reached, partner.reached)
+  domain_writes = PageSet.common_to(used, domain.writable, partner.reached)
+  partner_writes = PageSet.common_to(used, domain.reached, partner.writable)
+  Usage { used: CountedSet(used), domain_writes, partner_writes }
 }
 
 fn judge(line: Declaration, usage: Usage) -> Note {

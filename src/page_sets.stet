@@ -76,12 +76,13 @@ pub fn PageSet.page_count(self) -> Int { @runs.sum(run => run.end - run.first) }
 pub fn PageSet.common_to(a: PageSet, b: PageSet, c: PageSet) -> PageSet {
   var runs = List<PageRange>(), page: Page = 0
   while page < max_physical_pages {
-    end = min(a.next_missing(page), min(b.next_missing(page), c.next_missing(page)))
-    if end > page {
+    next = c.next_present(b.next_present(a.next_present(page)))
+    if next > page {
+      page = next
+    } else {
+      end = min(a.next_missing(page), min(b.next_missing(page), c.next_missing(page)))
       append(edit runs, PageRange { first: page, end })
       page = end
-    } else {
-      page = max(a.next_present(page), max(b.next_present(page), c.next_present(page)))
     }
   }
 
