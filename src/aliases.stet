@@ -33,7 +33,7 @@ pub spec fn is_isolated(declarations: [Declaration], mappings: [Mapping]) -> Boo
 }
 
 // The mapping takes the access's device page to this physical one.
-spec fn leads_to(mapping: Mapping, access: Access, page: Page) -> Bool {
+pub spec fn leads_to(mapping: Mapping, access: Access, page: Page) -> Bool {
   mapping.domain == access.domain
     and mapping.rights == access.rights
     and mapping.pages.has(page)
