@@ -112,15 +112,42 @@ pub fn PageSet.meets(self, range: PageRange) -> Bool {
 
 // A set that can count its pages in any range by two searches. `totals[i]` counts its first i runs.
 pub type CountedSet { pub readonly set: PageSet, totals: List<Int> }
+  claim are_totals_of(@totals, @set.runs)
+
+spec fn are_totals_of(totals: [Int], runs: [PageRange]) -> Bool {
+  totals.size == runs.size + 1
+    and every at, run in runs { totals[at + 1] == totals[at] + (run.end - run.first) }
+}
 
 pub fn CountedSet.new(take set: PageSet) -> CountedSet {
+  claim result.set == old set
+
   var totals: List<Int> = [0]
-  for at, run in set.runs { totals.push(totals[at] + (run.end - run.first)) }
+  for at, run in set.runs {
+    invariant are_totals_of(totals, set.runs[..at])
+
+    totals.push(totals[at] + (run.end - run.first))
+  }
+
   CountedSet { set, totals }
 }
 
 pub fn CountedSet.count_in(self, range: PageRange) -> Int {
+  claim result == range_list(range.first, range.end).count(page => @set.has(page))
+
+  proof counts_each_page(self, range.first, range.end)
   @count_below(range.end) - @count_below(range.first)
+}
+
+proof fn counts_each_page(counted: CountedSet, first: Page, end: Page) {
+  require first <= end
+  claim counted.count_below(end) - counted.count_below(first)
+    == range_list(first, end).count(page => counted.set.has(page))
+
+  if first < end {
+    counts_each_page(counted, first, end - 1)
+    prove counted.count_below(end) == counted.count_below(end - 1) + Int(counted.set.has(end - 1))
+  }
 }
 
 fn CountedSet.count_below(self, page: Page) -> Int {
