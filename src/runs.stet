@@ -1,22 +1,102 @@
 // Lists every alias, each as a run of pages.
-import ./aliases { Alias, needed_mode }
-import ./pages { Page, PageRange }
-import ./reach { Reach, Stretch }
-import ./scan
-import ./shares { Shares }
+import ./aliases { Alias, is_forbidden, is_isolated, needed_mode }
+import ./declarations { Declaration }
+import ./pages { Domain, Mapping, Page, PageRange }
+import ./reach { Reach, Stretch, is_access }
+import ./scan { is_shared }
+import ./shares { Shares, has_same_mode }
 
 // A longest run of pages on which two domains break the rule, with the same rights and the same
 // declared modes. `alias` is about its first page, and its first domain is the earlier in the
 // image.
 pub data Run { alias: Alias, end: Page } where alias.page < end
 
+pub spec fn Run.lists(self, a: Domain, b: Domain, page: Int) -> Bool {
+  @alias.first.domain == a and @alias.second.domain == b and @alias.page <= page < @end
+}
+
+pub spec fn is_listed(runs: [Run], a: Domain, b: Domain, page: Int) -> Bool {
+  any run in runs { run.lists(a, b, page) }
+}
+
+// The two domains' accesses break the rule at this page.
+spec fn accesses_clash(
+  reach: Reach,
+  lines: [Declaration],
+  a: Domain,
+  b: Domain,
+  page: Page,
+) -> Bool {
+  reach.access(a, page) is some(first)
+    and reach.access(b, page) is some(second)
+    and not is_shared(lines, a, b, needed_mode(first.rights, second.rights), page)
+}
+
+spec fn has_same_modes(lines: [Declaration], a: Domain, b: Domain, page: Int, other: Int) -> Bool {
+  has_same_mode(lines, a, b, page, other) and has_same_mode(lines, b, a, page, other)
+}
+
+// On this page, both domains have the rights and the modes that they have on the alias's.
+spec fn is_like(reach: Reach, lines: [Declaration], alias: Alias, page: Int) -> Bool {
+  reach.gives(alias.first.domain, page, alias.first.rights)
+    and reach.gives(alias.second.domain, page, alias.second.rights)
+    and has_same_modes(lines, alias.first.domain, alias.second.domain, alias.page, page)
+}
+
+spec fn is_longest_run(reach: Reach, lines: [Declaration], run: Run) -> Bool {
+  alias = run.alias
+  alias.first.domain < alias.second.domain
+    and reach.access(alias.first.domain, alias.page) == alias.first
+    and reach.access(alias.second.domain, alias.page) == alias.second
+    and is_forbidden(lines, alias)
+    and (every page in alias.page..run.end { is_like(reach, lines, alias, page) })
+    and not is_like(reach, lines, alias, alias.page - 1)
+    and not is_like(reach, lines, alias, run.end)
+}
+
+// No page is listed twice for one pair.
+pub spec fn has_no_repeats(runs: [Run]) -> Bool {
+  every i, x in runs {
+    every j, y in runs {
+      i == j
+        or x.alias.first.domain != y.alias.first.domain
+        or x.alias.second.domain != y.alias.second.domain
+        or x.end <= y.alias.page
+        or y.end <= x.alias.page
+    }
+  }
+}
+
+spec fn place(run: Run) -> (Int, Int, Int) {
+  (run.alias.page, run.alias.first.domain, run.alias.second.domain)
+}
+
 // The runs are in order of their first pages, and then of their domains.
 pub fn list(reach: Reach, shares: Shares) -> List<Run> {
+  claim every run in result { is_longest_run(reach, shares.declarations, run) }
+  claim every a: Domain {
+    every b: Domain {
+      every page: Page {
+        if a < b and accesses_clash(reach, shares.declarations, a, b, page) {
+          is_listed(result, a, b, page)
+        }
+      }
+    }
+  }
+
+  claim has_no_repeats(result)
+  claim every at in 1..result.size { place(result[at - 1]) <= place(result[at]) }
+
   stretches = reach.stretches()
   var runs = List<Run>()
   for at, earlier in stretches {
+    invariant are_runs_up_to(at, at + 1, stretches, reach, shares.declarations, runs)
+
     // Those that start inside this one are all of other domains, so each comparison is needed.
-    for later in stretches[at + 1..] {
+    for k in at + 1..stretches.size {
+      invariant are_runs_up_to(at, k, stretches, reach, shares.declarations, runs)
+
+      later = stretches[k]
       if later.pages.first >= earlier.pages.end { break }
       (a, b) = if earlier.domain < later.domain { (earlier, later) } else { (later, earlier) }
       runs.append(between(a, b, reach, shares))
@@ -27,12 +107,79 @@ pub fn list(reach: Reach, shares: Shares) -> List<Run> {
   runs
 }
 
+// The runs are those of each pair of stretches that comes before the pair at `at` and `k`.
+spec fn are_runs_up_to(
+  at: Int,
+  k: Int,
+  stretches: [Stretch],
+  reach: Reach,
+  lines: [Declaration],
+  runs: [Run],
+) -> Bool {
+  has_no_repeats(runs)
+    and (every run in runs { is_longest_run(reach, lines, run) })
+    and (every i, a in stretches {
+      every j, b in stretches {
+        if i < j and (i < at or (i == at and j < k)) { is_dealt_with(a, b, lines, runs) }
+      }
+    })
+    and every run in runs {
+      any i, a in stretches {
+        any j, b in stretches {
+          i < j and (i < at or (i == at and j < k)) and lies_in(run, a, b)
+        }
+      }
+    }
+}
+
+// The run is of these two stretches' domains, and both have all of its pages.
+spec fn lies_in(run: Run, a: Stretch, b: Stretch) -> Bool {
+  run.alias.first.domain == min(a.domain, b.domain)
+    and run.alias.second.domain == max(a.domain, b.domain)
+    and max(a.pages.first, b.pages.first) <= run.alias.page
+    and run.end <= min(a.pages.end, b.pages.end)
+}
+
+// Each page of both stretches is either shared or listed.
+spec fn is_dealt_with(a: Stretch, b: Stretch, lines: [Declaration], runs: [Run]) -> Bool {
+  every page: Page {
+    if a.pages.has(page) and b.pages.has(page) {
+      is_shared(lines, a.domain, b.domain, needed_mode(a.rights, b.rights), page)
+        or is_listed(runs, min(a.domain, b.domain), max(a.domain, b.domain), page)
+    }
+  }
+}
+
 // The rights are the same all through two stretches, so only a declared mode can cut a run short.
 fn between(a: Stretch, b: Stretch, reach: Reach, shares: Shares) -> List<Run> {
+  proved require a.domain < b.domain, reach.has_stretch(a), reach.has_stretch(b)
+  claim every run in result {
+    is_longest_run(reach, shares.declarations, run) and lies_in(run, a, b)
+  }
+
+  claim is_dealt_with(a, b, shares.declarations, result)
+  claim is_dealt_with(b, a, shares.declarations, result)
+  claim has_no_repeats(result)
+
   mode = needed_mode(a.rights, b.rights)
   end = min(a.pages.end, b.pages.end)
   var runs = List<Run>(), next = max(a.pages.first, b.pages.first)
   while next < end {
+    invariant next >= max(a.pages.first, b.pages.first)
+    invariant every run in runs {
+      is_longest_run(reach, shares.declarations, run) and lies_in(run, a, b) and run.end <= next
+    }
+
+    invariant has_no_repeats(runs)
+    invariant every page in max(a.pages.first, b.pages.first)..next {
+      is_shared(shares.declarations, a.domain, b.domain, mode, page)
+        or is_listed(runs, a.domain, b.domain, page)
+    }
+
+    invariant next == max(a.pages.first, b.pages.first)
+      or next == end
+      or not has_same_modes(shares.declarations, a.domain, b.domain, next, next - 1)
+
     rest = PageRange { first: next, end }
     page = scan.first_unshared(shares, a.domain, b.domain, mode, rest) else break
     first = reach.access(a.domain, page) else panic("a domain reaches all of its stretch")
@@ -47,4 +194,61 @@ fn between(a: Stretch, b: Stretch, reach: Reach, shares: Shares) -> List<Run> {
   }
 
   runs
+}
+
+// Some mapping of each domain has the page, and the two break the rule there. It doesn't matter
+// whether those are the domains' accesses.
+spec fn breaks_rule(
+  mappings: [Mapping],
+  lines: [Declaration],
+  a: Domain,
+  b: Domain,
+  page: Page,
+) -> Bool {
+  any x in mappings {
+    any y in mappings {
+      x.domain == a
+        and y.domain == b
+        and x.pages.has(page)
+        and y.pages.has(page)
+        and not is_shared(lines, a, b, needed_mode(x.rights, y.rights), page)
+    }
+  }
+}
+
+// A page is listed for two domains just when they break the rule there, and only once. Each run
+// shows the accesses at its first page.
+pub spec fn are_aliases_in(mappings: [Mapping], lines: [Declaration], runs: [Run]) -> Bool {
+  (every a: Domain {
+    every b: Domain {
+      every page: Page {
+        is_listed(runs, a, b, page) == (a < b and breaks_rule(mappings, lines, a, b, page))
+      }
+    }
+  })
+    and has_no_repeats(runs)
+    and every run in runs {
+      is_forbidden(lines, run.alias)
+        and is_access(mappings, run.alias.first, run.alias.page)
+        and is_access(mappings, run.alias.second, run.alias.page)
+    }
+}
+
+pub fn find_all(mappings: [Mapping], shares: Shares) -> List<Run> {
+  claim are_aliases_in(mappings, shares.declarations, result)
+  claim result.is_empty() == is_isolated(shares.declarations, mappings)
+
+  reach = Reach(mappings)
+
+  // An access can write if any address can, so the accesses break the rule if any two addresses do.
+  prove every a: Domain {
+    every b: Domain {
+      every page: Page {
+        accesses_clash(reach, shares.declarations, a, b, page)
+          == breaks_rule(mappings, shares.declarations, a, b, page)
+      }
+    }
+  }
+
+  list(reach, shares)
 }

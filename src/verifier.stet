@@ -2,10 +2,9 @@
 import ./aliases { Access, Alias, is_forbidden, is_isolated }
 import ./contents { Contents, translations_are_true, walker_is_true_to }
 import ./declarations { Declaration }
-import ./notes { Note }
+import ./notes { Note, are_notes_on }
 import ./pages { Domain, Page, device_pages }
-import ./reach { Reach }
-import ./runs { Run }
+import ./runs { Run, are_aliases_in }
 import ./shares { Shares }
 import ./survey { WalkerFault, has_every_answer, was_covered }
 import ./walker { Table, Target }
@@ -91,8 +90,52 @@ pub fn verify(table: Table, shares: Shares) -> Verdict {
 }
 
 pub fn audit(table: Table, shares: Shares) -> Audit {
+  // There's always a report, unless the walker says something false.
+  claim every contents: Contents {
+    if walker_is_true_to(contents) { succeeds }
+  }
+
+  // The table passes just when a look at every pair of device pages would pass it, as in `verify`.
+  claim every contents: Contents {
+    if succeeds and walker_is_true_to(contents) {
+      (if result.runs.is_empty() { contents.is_isolated(shares.declarations) })
+        and every run in result.runs { is_escape(contents, shares.declarations, run.alias) }
+    }
+  }
+
+  // The report is about all that the walker maps, at every address of every domain.
+  claim if succeeds {
+    any Table.domain_names returned names {
+      every domain in 0..names.size {
+        every page in 0..device_pages { was_covered(domain, page) }
+      }
+    }
+  }
+
+  claim if succeeds {
+    any survey.mappings returned found {
+      are_aliases_in(found, shares.declarations, result.runs)
+        and are_notes_on(shares.declarations, found, result.notes)
+        and result.runs.is_empty() == is_isolated(shares.declarations, found)
+        and (if result.runs.is_empty() { has_every_answer(found) })
+    }
+  }
+
+  // The walker confirmed both addresses of every alias.
+  claim if succeeds {
+    every run in result.runs {
+      was_translated(run.alias.first, run.alias.page)
+        and was_translated(run.alias.second, run.alias.page)
+    }
+  }
+
+  // Mappings are held to this table's own physical space.
+  claim before survey.mappings(_, _, top) {
+    any Table.physical_pages returned size { size == top }
+  }
+
   mappings = survey.mappings(table, Domain(table.domain_names().size), table.physical_pages())
-  found = runs.list(Reach(mappings), shares)
+  found = runs.find_all(mappings, shares)
   for run in found {
     confirm(table, run.alias.first, run.alias.page)
     confirm(table, run.alias.second, run.alias.page)
