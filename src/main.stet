@@ -72,6 +72,15 @@ spec fn has_found_alias() -> Bool {
     or any verifier.audit returned audit { not audit.runs.is_empty() }
 }
 
+spec fn were_read_from(file: cli.File, shared: Shares) -> Bool {
+  any io.read_text(path, _) returned text {
+    path == file.path()
+      and any Table.domain_names returned names {
+        are_declarations_of(text.lines(), names, shared.declarations)
+      }
+  }
+}
+
 fn run(options: Options) -> u8 {
   // A firmware build goes by the exit code, which is 0 just when the verifier passed the table.
   claim if succeeds { (result == 0) == has_passed() }
@@ -93,14 +102,8 @@ fn run(options: Options) -> u8 {
   }
 
   // The check is given the declarations of the shares file, about that table's domains.
-  claim before verifier.verify(_, shared) {
-    any io.read_text(path, _) returned text {
-      path == options.shares.path()
-        and any Table.domain_names returned names {
-          are_declarations_of(text.lines(), names, shared.declarations)
-        }
-    }
-  }
+  claim before verifier.verify(_, shared) { were_read_from(options.shares, shared) }
+  claim before verifier.audit(_, shared) { were_read_from(options.shares, shared) }
 
   // The shares can only be refused for what that file says about those domains.
   claim before declarations.parse(text, names, _) {

@@ -3,8 +3,8 @@ import ./aliases { Access, Alias, is_forbidden, is_isolated }
 import ./contents { Contents, translations_are_true, walker_is_true_to }
 import ./declarations { Declaration }
 import ./notes { Note, are_notes_on }
-import ./pages { Domain, Page, device_pages }
-import ./runs { Run, are_aliases_in }
+import ./pages { DevicePage, Domain, Mapping, Page, device_pages }
+import ./runs { Run, are_aliases_in, breaks_rule, is_listed }
 import ./shares { Shares }
 import ./survey { WalkerFault, has_every_answer, was_covered }
 import ./walker { Table, Target }
@@ -89,6 +89,91 @@ pub fn verify(table: Table, shares: Shares) -> Verdict {
   :aliased(alias)
 }
 
+// Some device page of `a` and some device page of `b` lead to this page, and `a` hasn't allowed
+// that.
+spec fn escapes_at(
+  contents: Contents,
+  declarations: [Declaration],
+  a: Domain,
+  b: Domain,
+  page: Page,
+) -> Bool {
+  any a_page: DevicePage {
+    any b_page: DevicePage {
+      contents.target(a, a_page) is some(target)
+        and target.page == page
+        and contents.escapes(declarations, a, a_page, b, b_page)
+    }
+  }
+}
+
+spec fn lists_what_escapes(contents: Contents, declarations: [Declaration], found: [Run]) -> Bool {
+  every a: Domain {
+    every b: Domain {
+      every page: Page {
+        is_listed(found, a, b, page)
+          == (a < b
+            and (escapes_at(contents, declarations, a, b, page)
+              or escapes_at(contents, declarations, b, a, page)))
+      }
+    }
+  }
+}
+
+// The mappings are just what the table holds.
+spec fn are_mappings_of(contents: Contents, mappings: [Mapping]) -> Bool {
+  (every mapping in mappings { survey.is_true_of(contents, mapping) }) and every domain: Domain {
+    every page: DevicePage { survey.is_listed(contents, mappings, domain, page) }
+  }
+}
+
+proof fn mappings_break_what_escapes(
+  contents: Contents,
+  mappings: [Mapping],
+  declarations: [Declaration],
+  a: Domain,
+  b: Domain,
+  page: Page,
+) {
+  require are_mappings_of(contents, mappings), a != b
+  claim breaks_rule(mappings, declarations, a, b, page)
+    == (escapes_at(contents, declarations, a, b, page)
+      or escapes_at(contents, declarations, b, a, page))
+
+  prove every x in mappings {
+    if x.pages.has(page) {
+      contents.target(x.domain, aliases.access_to(page, x).device_page)
+        == Target { page, rights: x.rights }
+    }
+  }
+}
+
+proof fn aliases_are_what_escapes(
+  contents: Contents,
+  mappings: [Mapping],
+  declarations: [Declaration],
+  found: [Run],
+) {
+  require are_aliases_in(mappings, declarations, found)
+  claim if are_mappings_of(contents, mappings) { lists_what_escapes(contents, declarations, found) }
+
+  if are_mappings_of(contents, mappings) {
+    prove every a: Domain {
+      every b: Domain {
+        every page: Page {
+          if a < b {
+            breaks_rule(mappings, declarations, a, b, page)
+              == (escapes_at(contents, declarations, a, b, page)
+                or escapes_at(contents, declarations, b, a, page))
+          }
+        }
+      }
+    } by {
+      mappings_break_what_escapes(contents, mappings, declarations, a, b, page)
+    }
+  }
+}
+
 pub fn audit(table: Table, shares: Shares) -> Audit {
   // There's always a report, unless the walker says something false.
   claim every contents: Contents {
@@ -100,6 +185,13 @@ pub fn audit(table: Table, shares: Shares) -> Audit {
     if succeeds and walker_is_true_to(contents) {
       (if result.runs.is_empty() { contents.is_isolated(shares.declarations) })
         and every run in result.runs { is_escape(contents, shares.declarations, run.alias) }
+    }
+  }
+
+  // Such a look would find just the pages that are listed, for just those pairs of domains.
+  claim every contents: Contents {
+    if succeeds and walker_is_true_to(contents) {
+      lists_what_escapes(contents, shares.declarations, result.runs)
     }
   }
 
@@ -136,6 +228,18 @@ pub fn audit(table: Table, shares: Shares) -> Audit {
 
   mappings = survey.mappings(table, Domain(table.domain_names().size), table.physical_pages())
   found = runs.find_all(mappings, shares)
+  prove every contents: Contents {
+    if walker_is_true_to(contents) { are_mappings_of(contents, mappings) }
+  }
+
+  prove every contents: Contents {
+    if are_mappings_of(contents, mappings) {
+      lists_what_escapes(contents, shares.declarations, found)
+    }
+  } by {
+    aliases_are_what_escapes(contents, mappings, shares.declarations, found)
+  }
+
   for run in found {
     confirm(table, run.alias.first, run.alias.page)
     confirm(table, run.alias.second, run.alias.page)
