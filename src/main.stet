@@ -57,7 +57,18 @@ fn blame_output(e: io.Error) -> Failure { :no_verdict("the verdict couldn't be w
 // The list can be far larger than the table, so it's written a batch at a time. `io.with_stdout`
 // would do that too, but it exits with 141 on a closed pipe.
 fn print_audit(audit: Audit, names: [Text], shared: Shares) {
-  for batch in audit.runs.chunks(1000) { io.write_stdout(report.runs_text(batch, names, shared)) }
+  claim if succeeds {
+    io.printed() is some(words) and words.starts_with(report.listing(audit.runs, names, shared))
+  }
+
+  for batch in audit.runs.chunks(1000) {
+    invariant io.printed() is some(words)
+      and words + report.listing(_rest.remaining().flat_map(each => each), names, shared)
+        == report.listing(audit.runs, names, shared)
+
+    io.write_stdout(report.runs_text(batch, names, shared))
+  }
+
   for batch in audit.notes.chunks(1000) { io.write_stdout(report.notes_text(batch)) }
   io.write_stdout(report.last_line(audit, names, shared))
 }
@@ -91,6 +102,14 @@ fn run(options: Options) -> u8 {
     io.printed() is some(words) and any verifier.verify(_, shared) returned verdict {
       any Table.domain_names returned names {
         report.tells(words, verdict, names, shared.declarations)
+      }
+    }
+  }
+
+  claim if succeeds and options.all {
+    io.printed() is some(words) and any verifier.audit(_, shared) returned audit {
+      any Table.domain_names returned names {
+        words.starts_with(report.listing(audit.runs, names, shared))
       }
     }
   }

@@ -87,13 +87,34 @@ pub fn text(verdict: Verdict, names: [Text], shares: Shares) -> Text {
   }
 }
 
+pub spec fn listing(found: [Run], names: [Text], shares: Shares) -> [u8] {
+  found.flat_map(run => run_text(run, names, shares).bytes)
+}
+
 pub fn runs_text(found: [Run], names: [Text], shares: Shares) -> Text {
+  claim result == listing(found, names, shares)
+
   var words = ""
   for run in found { words.add(run_text(run, names, shares)) }
   words
 }
 
 fn run_text(run: Run, names: [Text], shares: Shares) -> Text {
+  // It has the three lines of a verdict about its first page, and the first of them may say more.
+  spec page = run.alias.page
+  spec first = run.alias.first
+  spec second = run.alias.second
+  claim result.starts_with(
+    "alias: two domains reach the physical page at ".bytes + address(page).bytes
+  )
+  claim first.domain < names.size
+    and second.domain < names.size
+    and result.ends_with(
+      "\n".bytes
+        + line_about(first, second.domain, page, names, shares.declarations)
+        + line_about(second, first.domain, page, names, shares.declarations)
+    )
+
   count = run.end - run.alias.page
   if count == 1 { return alias_text(run.alias, "", names, shares) }
 
