@@ -173,13 +173,7 @@ fn notes_on(lines: [Declaration], usage: Usage) -> List<Note> {
   }
 
   var notes = List<Note>()
-  for at, line in lines {
-    invariant every mappings: List<Mapping> {
-      if every each in lines { is_usage_for(usage, mappings, each) } {
-        are_notes_on(lines[..at], mappings, notes)
-      }
-    }
-
+  for line in lines {
     note = judge(line, usage)
     if note.unused is not none or note.narrower is not none { notes.push(note) }
   }

@@ -86,7 +86,6 @@ pub fn PageSet.common_to(a: PageSet, b: PageSet, c: PageSet) -> PageSet {
 
   var runs = List<PageRange>(), page: Page = 0
   while page < max_physical_pages {
-    invariant are_apart(runs) and every run in runs { run.first <= page }
     invariant every each: Page {
       any_has(runs, each) == (each < page and a.has(each) and b.has(each) and c.has(each))
     }
@@ -123,11 +122,7 @@ pub fn CountedSet.new(take set: PageSet) -> CountedSet {
   claim result.set == old set
 
   var totals: List<Int> = [0]
-  for at, run in set.runs {
-    invariant are_totals_of(totals, set.runs[..at])
-
-    totals.push(totals[at] + (run.end - run.first))
-  }
+  for at, run in set.runs { totals.push(totals[at] + (run.end - run.first)) }
 
   CountedSet { set, totals }
 }
@@ -144,10 +139,7 @@ proof fn counts_each_page(counted: CountedSet, first: Page, end: Page) {
   claim counted.count_below(end) - counted.count_below(first)
     == range_list(first, end).count(page => counted.set.has(page))
 
-  if first < end {
-    counts_each_page(counted, first, end - 1)
-    prove counted.count_below(end) == counted.count_below(end - 1) + Int(counted.set.has(end - 1))
-  }
+  if first < end { counts_each_page(counted, first, end - 1) }
 }
 
 fn CountedSet.count_below(self, page: Page) -> Int {
