@@ -71,6 +71,10 @@ spec fn place(run: Run) -> (Int, Int, Int) {
   (run.alias.page, run.alias.first.domain, run.alias.second.domain)
 }
 
+spec fn are_sorted(runs: [Run]) -> Bool {
+  every at in 1..runs.size { place(runs[at - 1]) <= place(runs[at]) }
+}
+
 // The runs are in order of their first pages, and then of their domains.
 pub fn list(reach: Reach, shares: Shares) -> List<Run> {
   claim every run in result { is_longest_run(reach, shares.declarations, run) }
@@ -85,7 +89,7 @@ pub fn list(reach: Reach, shares: Shares) -> List<Run> {
   }
 
   claim has_no_repeats(result)
-  claim every at in 1..result.size { place(result[at - 1]) <= place(result[at]) }
+  claim are_sorted(result)
 
   stretches = reach.stretches()
   var runs = List<Run>()
@@ -216,8 +220,8 @@ pub spec fn breaks_rule(
   }
 }
 
-// A page is listed for two domains just when they break the rule there, and only once. Each run
-// shows the accesses at its first page.
+// A page is listed for two domains just when they break the rule there, and only once. The runs
+// are sorted, each is as long as it can be, and each shows the accesses at its first page.
 pub spec fn are_aliases_in(mappings: [Mapping], lines: [Declaration], runs: [Run]) -> Bool {
   (every a: Domain {
     every b: Domain {
@@ -227,6 +231,10 @@ pub spec fn are_aliases_in(mappings: [Mapping], lines: [Declaration], runs: [Run
     }
   })
     and has_no_repeats(runs)
+    and are_sorted(runs)
+    and (any reach: Reach {
+      reach.is_of(mappings) and every run in runs { is_longest_run(reach, lines, run) }
+    })
     and every run in runs {
       is_forbidden(lines, run.alias)
         and is_access(mappings, run.alias.first, run.alias.page)
