@@ -105,7 +105,9 @@ fn run_text(run: Run, names: [Text], shares: Shares) -> Text {
   spec first = run.alias.first
   spec second = run.alias.second
   claim result.starts_with(
-    "alias: two domains reach the physical page at ".bytes + address(page).bytes
+    "alias: two domains reach the physical page at ".bytes
+      + address(page).bytes
+      + if run.end == page + 1 { "\n".bytes } else { " (first of ".bytes }
   )
   claim first.domain < names.size
     and second.domain < names.size
