@@ -16,6 +16,27 @@ their device addresses and the page.
       camera reads and writes it at device address 0x203000, and shares it read-write with dsp
       dsp reads and writes it at device address 0x5000, and shares it read-only with camera
 
+`--all`, anywhere among the arguments, prints every alias, notes on the shares, and a last line.
+
+    $ echo 'network dsp 0xa0000000 512 outbound' >> tmp/narrow.shares
+    $ echo 'camera dsp 0x90000000 1 outbound' >> tmp/narrow.shares
+    $ tmp/main --all tmp/instrument.image tmp/narrow.shares
+    alias: two domains reach the physical page at 0x80003000 (first of 2, through 0x80004fff)
+      camera reads and writes it at device address 0x203000, and shares it read-write with dsp
+      dsp reads and writes it at device address 0x5000, and shares it read-only with camera
+    unused: line 6: 512 of 512 pages, first 0xa0000000
+    too wide: line 7: read-only would do
+    escaping: 2 pages, in 1 alias
+
+- A domain's *access* to a page is its lowest device address for it that can write, or else its
+  lowest. An alias is a longest run of physical pages on which one pair of domains breaks the rules,
+  while the rights of their accesses and their declared modes stay the same. Aliases are sorted by
+  first page, and then by the domains' order in the image.
+- Each line of the shares is judged by itself. One of its pages is *used* if both of its domains
+  reach it. `unused` counts the others. `too wide` names the mode that's left without each writer
+  that can't write any of the line's used pages, if it has some. Notes never change the exit code.
+- The last line counts each escaping page once. For a pass, it's the usual `isolated:` line.
+
 It exits with 0 if the table is isolated, 1 for an alias, and 2 if an input is refused. It exits
 with 3 if the walker gives an impossible answer or lacks the memory to load the image, or if the
 verdict can't be written. Stet's runtime adds 2 if it can't start, as when main.foreign is missing,
@@ -26,7 +47,9 @@ so when files are named, 0 means that the table was checked and is isolated.
 
 A million mappings take 3 to 6 seconds and 100 MB, and a 1 GiB block costs no more than a page. An
 entry counts once for each domain that uses its table. Loading takes memory for a few copies of the
-image, and it's slower if hundreds of domains all share the same pages.
+image, and it's slower if hundreds of domains all share the same pages. With `--all`, a million
+mappings take 4 seconds and 130 MB, or up to 11 seconds and 290 MB with a million aliases or lines
+of shares. It's slower if thousands of pairs of domains declare ranges where their pages alternate.
 
 **The image** has a three-level tree for each domain, with 4 KiB pages and blocks of 2 MiB or 1 GiB.
 walker/remap.h gives its format. That file and walker/remap.c are the whole walker, in standard C,
@@ -67,23 +90,32 @@ physical space, and that each answer stays in range and is true of every page th
 - The table passes just when no two device pages of different domains lead to a physical page that
   those domains don't share. That's the page-by-page rule, whatever the size of the entries.
 - Both addresses of a reported alias lead to the reported page, with the reported rights.
+- All of that holds with `--all` too, so the verdict is the same. It lists a page for two domains
+  just when two of their device pages lead there and break the rule.
 
 **Whatever the walker answers,** taking its word for what each domain reaches:
 - A table passes only after the walker's answers have covered every device address of every domain,
   and the check has had every mapping among them. That takes no more queries than there are pages.
 - In a table that passes, two domains reach the same page only if each declares it to the other. A
   domain can write it only if both have declared that this domain may.
-- The search ends, and finds an alias just when there's one, so it never objects to sharing that's
-  allowed. The two accesses that it reports break the rule with their own rights.
+- Without `--all`, the search ends, and finds an alias just when there's one, so it never objects to
+  sharing that's allowed. The two accesses that it reports break the rule with their own rights.
 - Scanning a whole block at once finds the same page as taking its pages in turn. Mapping each of a
   block's pages by itself doesn't change the verdict.
 - No mapping or declaration that's accepted runs past the top of the physical space.
 - The walker is given the image file. The check is given the declarations of the shares file, each
-  with its line's domain, partner, pages and mode, and with none added or left out.
+  with its line's number, domain, partner, pages and mode, and with none added or left out.
 - Shares that can be read as UTF-8 are refused just when a line is malformed, names an unknown
   domain or the same one twice, runs past the top, or has a bare carriage return.
 - The counterexample that's printed is the one that the walker confirmed: its page, both domains,
-  their device addresses and rights, and the mode that each one's declarations add up to.
+  their device addresses and rights, and the mode that each one's declarations add up to. With
+  `--all`, the output starts with those for every alias, in order.
+- `--all` lists a page for two domains just when they break the rule there, and only once for that
+  pair. Each alias is a longest run and shows the two accesses, and the list is sorted.
+- `--all` works out a note for each line of the shares that has unused pages or is too wide, with
+  the right count, first page and mode, and says neither of any other line. Printing the notes is
+  only tested.
+- Dropping the unused pages and narrowing the modes as the notes say never makes a pass fail.
 - Once the command has started, the exit codes 0 to 3 have just the causes given above. Without a
   pass, it only exits with 0 if it has a single argument, which asks for help.
 
@@ -107,6 +139,10 @@ physical space, and that each answer stays in range and is true of every page th
   - test/glue_sanitizers.sh does the same for src/walker.c, which connects it to Stet, on two images
     and on cut and damaged copies of them. A stand-in makes the calls that Stet would.
 - The wording of a refusal, and the counts that are printed with a pass.
+- With `--all`: that it ends without a panic, the length and last byte that are printed for an
+  alias, the wording and order of the notes, the last line, and that blocks give the same report as
+  single pages. Its aliases and notes are also compared with a page-by-page model, in
+  src/by_page.tests.
 - That the walker gets one query for each mapping and each gap, and that large tables aren't checked
   page by page, or by every pair of mappings (test/large.sh).
 
