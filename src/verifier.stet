@@ -176,6 +176,8 @@ pub fn audit(table: Table, shares: Shares) -> Audit {
 
   mappings = survey.mappings(table, Domain(table.domain_names().size), table.physical_pages())
   found = runs.find_all(mappings, shares)
+
+  // If the walker tells the truth, what's true of the mappings is true of the table.
   prove every contents: Contents {
     if walker_is_true_to(contents) { are_mappings_of(contents, mappings) }
   }
