@@ -1,7 +1,9 @@
 # Notes
 
 ## Open questions
-None.
+- What should `--domain NAME` do if NAME is in no alias, but other domains are? The ticket doesn't
+  say. By rules 1 and 7 that isn't a pass, so it exits with 1, and ends with
+  `escaping: 0 pages, in 0 aliases with NAME`. The exit code can't tell that one driver is mended.
 
 ## Rules that must always hold
 1. If the verifier passes a table, no physical page can be reached from two domains, unless they
@@ -16,12 +18,15 @@ None.
 6. No address range wraps past the top of the physical space.
 7. When files are named, exit code 0 means that the table was checked and is isolated.
 8. C code stays within its memory, since every verdict rests on its answers.
-9. With `--all`, a page is listed for two domains just when they break the sharing rules there, and
-   only once for that pair. The exit code is the same as without it.
+9. With `--all` alone, a page is listed for two domains just when they break the sharing rules
+   there, and only once for that pair. The exit code is the same as without it.
 10. The report of `--all` is the same whether memory is mapped by blocks or by single pages, apart
     from the count of mappings.
 11. Dropping the unused pages and narrowing the modes, as the notes of `--all` say, never makes a
     table that passes fail.
+12. `--domain` lists just those aliases and notes of `--all` that concern the domain, in the same
+    words and the same order. The verdict and the exit code are still the whole table's.
+13. A name for `--domain` that the image doesn't have is always refused.
 
 ## Other rules
 - Sharing is between pairs. If three domains reach a page, each of the three pairs has to declare it.
@@ -41,4 +46,8 @@ None.
   change of rights does.
 - A note counts a page as used even if it's in an alias, and counts a domain as its writer even if
   the other side doesn't allow that.
-- After `--`, `--all` is a file's name, like any other argument there.
+- After `--`, `--all` and `--domain` are files' names, like any other argument there.
+- The argument after `--domain` is the name even if it starts with a dash, as a domain's name may.
+  `--domain=NAME` works too.
+- A second `--domain` is refused even with the same name, though `--all` may be repeated.
+- A bad image or bad shares are reported ahead of a name that the image doesn't have.
