@@ -1,5 +1,5 @@
-// A slow model of --all, for tests to check it against. It follows the words of the requirements,
-// one page at a time, in worlds so small that their mappings and lines often meet.
+// A slow model of --all and --domain, for tests to check them against. It follows the words of the
+// requirements, one page at a time, in worlds so small that their mappings and lines often meet.
 import ./aliases { Access, Alias }
 import ./declarations { Declaration, Mode }
 import ./notes { Note, Unused }
@@ -170,6 +170,17 @@ pub fn notes(mappings: [Mapping], declared: [Declaration]) -> List<Note> {
   }
 
   found
+}
+
+pub fn aliases_with(domain: Domain, mappings: [Mapping], declared: [Declaration]) -> List<Run> {
+  aliases(mappings, declared).filter(run => {
+    [run.alias.first, run.alias.second].any(way => way.domain == domain)
+  })
+}
+
+// Each line is judged by itself, so the other domains' lines can be left out first.
+pub fn notes_with(domain: Domain, mappings: [Mapping], declared: [Declaration]) -> List<Note> {
+  notes(mappings, declared.filter(line => [line.domain, line.partner].has(domain)))
 }
 
 // The same memory, with an entry for each page.

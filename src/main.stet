@@ -9,11 +9,12 @@ import io
 import system
 import tasks { Exit }
 import ./declarations { are_declarations_of }
+import ./findings { Findings }
 import ./pages
 import ./report
 import ./shares { Shares }
 import ./survey { WalkerFault }
-import ./verifier { Audit }
+import ./verifier
 import ./walker { Table }
 
 // Checks that no physical page is reachable from two domains, unless both declare it as shared.
@@ -56,21 +57,21 @@ fn blame_output(e: io.Error) -> Failure { :no_verdict("the verdict couldn't be w
 
 // The list can be far larger than the table, so it's written a batch at a time. `io.with_stdout`
 // would do that too, but it exits with 141 on a closed pipe.
-fn print_audit(audit: Audit, names: [Text], shared: Shares) {
+fn print_findings(found: Findings, names: [Text], shared: Shares) {
   claim if succeeds {
-    io.printed() is some(words) and words.starts_with(report.listing(audit.runs, names, shared))
+    io.printed() is some(words) and words.starts_with(report.listing(found.runs, names, shared))
   }
 
-  for batch in audit.runs.chunks(1000) {
+  for batch in found.runs.chunks(1000) {
     invariant io.printed() is some(words)
       and words + report.listing(_rest.remaining().flat_map(each => each), names, shared)
-        == report.listing(audit.runs, names, shared)
+        == report.listing(found.runs, names, shared)
 
     io.write_stdout(report.runs_text(batch, names, shared))
   }
 
-  for batch in audit.notes.chunks(1000) { io.write_stdout(report.notes_text(batch)) }
-  io.write_stdout(report.last_line(audit, names, shared))
+  for batch in found.notes.chunks(1000) { io.write_stdout(report.notes_text(batch)) }
+  io.write_stdout(report.last_line(found, names, shared))
 }
 
 spec fn has_passed() -> Bool {
@@ -141,8 +142,9 @@ fn run(options: Options) -> u8 {
   shared = load_shares(options.shares, names, table.physical_pages())
   if options.all {
     audit = verifier.audit(table, shared) catch e { fail blame_walker(e, names) }
-    print_audit(audit, names, shared) catch e { fail blame_output(e) }
-    return if audit.runs.is_empty() { 0 } else { 1 }
+    found = Findings(audit, none)
+    print_findings(found, names, shared) catch e { fail blame_output(e) }
+    return if found.is_isolated { 0 } else { 1 }
   }
 
   verdict = verifier.verify(table, shared) catch e { fail blame_walker(e, names) }

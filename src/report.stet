@@ -2,12 +2,13 @@
 import ./aliases { Access, Alias }
 import ./contents { declares }
 import ./declarations { Declaration }
+import ./findings { Findings }
 import ./notes { Note }
 import ./page_sets { PageSet }
 import ./pages { Domain, Page, PageRange, Rights, page_bytes }
 import ./runs { Run }
 import ./shares { Shares }
-import ./verifier { Audit, Verdict }
+import ./verifier { Verdict }
 
 pub fn address(page: Page) -> Text {
   claim result.starts_with("0x") and result[2..].parse_digits(16) == page * 0x1000
@@ -143,12 +144,12 @@ pub fn notes_text(found: [Note]) -> Text {
   words
 }
 
-pub fn last_line(audit: Audit, names: [Text], shares: Shares) -> Text {
-  if audit.runs.is_empty() { return text(:isolated(audit.mapping_count), names, shares) }
+pub fn last_line(found: Findings, names: [Text], shares: Shares) -> Text {
+  if found.is_isolated { return text(:isolated(found.mapping_count), names, shares) }
 
-  escaping = PageSet.of(audit.runs.map(run => PageRange { first: run.alias.page, end: run.end }))
+  escaping = PageSet.of(found.runs.map(run => PageRange { first: run.alias.page, end: run.end }))
   page_count = escaping.page_count().with_noun("page", "pages")
-  "escaping: {page_count}, in {audit.runs.size.with_noun("alias", "aliases")}\n"
+  "escaping: {page_count}, in {found.runs.size.with_noun("alias", "aliases")}\n"
 }
 
 fn alias_text(alias: Alias, extent: Str, names: [Text], shares: Shares) -> Text {
