@@ -1,4 +1,4 @@
-// dma-verify [--all] IMAGE SHARES
+// dma-verify [--all] [--domain NAME] IMAGE SHARES
 //
 // Exits with 0 if the table is isolated, 1 for an alias, 2 for input that's refused, and 3 if it
 // couldn't give a verdict.
@@ -10,7 +10,7 @@ import system
 import tasks { Exit }
 import ./declarations { are_declarations_of }
 import ./findings { Findings }
-import ./pages
+import ./pages { Domain, Page }
 import ./report
 import ./shares { Shares }
 import ./survey { WalkerFault }
@@ -19,12 +19,15 @@ import ./walker { Table }
 
 // Checks that no physical page is reachable from two domains, unless both declare it as shared.
 data Options {
-  image: cli.File,   // the built remapping table
+  image: cli.File,  // the built remapping table
   shares: cli.File,  // lines of DOMAIN PARTNER ADDRESS PAGES read-only|read-write|outbound|inbound
-  all: Bool,         // list every alias, and note the shares that allow more than is needed
+  all: Bool,  // list every alias, and note the shares that allow more than is needed
+  domain: cli.AnyText?,  // list only what --all says of this domain
 }
 
-Options is cli.Cli { image as "IMAGE", shares as "SHARES" }
+Options is cli.Cli {
+  image as "IMAGE", shares as "SHARES", domain as "--domain NAME"
+}
 
 type Failure = bad_input(LogLine) | no_verdict(LogLine)
 
@@ -39,13 +42,19 @@ fn load_table(file: cli.File) -> Table {
   }
 }
 
-fn load_shares(file: cli.File, names: [Text], top: pages.Page) -> Shares {
+fn load_shares(file: cli.File, names: [Text], top: Page) -> Shares {
   text = io.read_text(file.path()) catch e { fail Failure.bad_input("{e}") }
   declared = declarations.parse(text, names, top) catch e {
     fail Failure.bad_input("{file}: line {e.line_number}: {e.problem.message}")
   }
 
   Shares(declared)
+}
+
+// Returns none if the command line doesn't ask for one domain.
+fn chosen_domain(options: Options, names: [Text]) -> Domain? {
+  name = (try options.domain).text()
+  Domain(names.find(name) else fail Failure.bad_input("{options.image} has no domain named {name}"))
 }
 
 fn blame_walker(fault: WalkerFault, names: [Text]) -> Failure {
@@ -99,7 +108,7 @@ fn run(options: Options) -> u8 {
 
   // What's printed is the verifier's one verdict, with the table's names for the domains.
   claim verifier.verify.calls.size + verifier.audit.calls.size <= 1
-  claim if succeeds and not options.all {
+  claim if succeeds and not options.all and options.domain is none {
     io.printed() is some(words) and any verifier.verify(_, shared) returned verdict {
       any Table.domain_names returned names {
         report.tells(words, verdict, names, shared.declarations)
@@ -107,7 +116,7 @@ fn run(options: Options) -> u8 {
     }
   }
 
-  claim if succeeds and options.all {
+  claim if succeeds and options.all and options.domain is none {
     io.printed() is some(words) and any verifier.audit(_, shared) returned audit {
       any Table.domain_names returned names {
         words.starts_with(report.listing(audit.runs, names, shared))
@@ -140,9 +149,10 @@ fn run(options: Options) -> u8 {
   table = load_table(options.image)
   names = table.domain_names()
   shared = load_shares(options.shares, names, table.physical_pages())
-  if options.all {
+  domain = chosen_domain(options, names)
+  if options.all or domain is not none {
     audit = verifier.audit(table, shared) catch e { fail blame_walker(e, names) }
-    found = Findings(audit, none)
+    found = Findings(audit, domain)
     print_findings(found, names, shared) catch e { fail blame_output(e) }
     return if found.is_isolated { 0 } else { 1 }
   }
@@ -176,14 +186,15 @@ fn main() -> u8 {
       or io.read failed _
       or Table.load failed :bad_image(_)
       or io.read_text failed _
-      or declarations.parse failed _)
+      or declarations.parse failed _
+      or chosen_domain failed _)
   claim (result == 3)
     == (Table.load failed :out_of_memory
       or verifier.verify failed _
       or verifier.audit failed _
       or io.write_stdout failed _)
 
-  options = cli.read<Options>("dma-verify", prints_help: false) catch e {
+  options = cli.read<Options>("dma-verify", reject_repeats: true, prints_help: false) catch e {
     // The help exits with 0, which a build that named its files would take for a pass.
     if e.reason is :help and Env.args().size != 1 {
       return cli.report(cli.invalid("dma-verify", "-h or --help has to be the only argument"))

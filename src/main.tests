@@ -513,3 +513,171 @@ test "a report of --all that can't be written gives no verdict" with scenarios {
     expect process.wait_for_exit(1m) == 3
   })
 }
+
+// The camera's block ends with the DSP's first two pages, and the DSP's second block ends with the
+// network's first page.
+fn pipeline(names: [Str] = ["camera", "dsp", "network"]) -> Image {
+  var image = Image(names, 40)
+  image.map(0, 0, 2, :block_1g)
+  image.map(1, 0, 0x4_0000, :block_1g, read_bit)
+  image.map(1, 0x4_0000, 0x10_0001, :block_1g)
+  image.map(2, 0, 0x14_0000, :block_1g, read_bit)
+  image
+}
+
+fn pipeline_with_heater() -> Image {
+  var image = pipeline(["camera", "dsp", "network", "heater"])
+  image.map(3, 0, 0x20_0000, :block_1g)
+  image
+}
+
+const both_rings = """
+  # the frame ring
+  camera dsp 0x40000000 4 read-write
+  dsp camera 0x40000000 2 inbound
+
+  # the packet ring
+  dsp network 0x140000000 1 read-write
+  network dsp 0x140000000 2 inbound
+
+  """
+
+test "--domain leaves out the other domains' aliases" with scenarios {
+  stdout = """
+    alias: two domains reach the physical page at 0x40000000 (first of 2, through 0x40001fff)
+      camera reads and writes it at device address 0x3fffe000, and doesn't share it with dsp
+      dsp reads it at device address 0x0, and doesn't share it with camera
+    escaping: 2 pages, in 1 alias with camera
+
+    """
+
+  with_files(pipeline(), "", () => {
+    expect run_command("--domain camera image shares") == CommandResult { exit_code: 1, stdout }
+  })
+}
+
+test "--domain with --all keeps an alias's order and a note's line number" with scenarios {
+  shares = "camera dsp 0x40000000 3 outbound\nnetwork dsp 0x140000000 1 read-write\n"
+  stdout = """
+    alias: two domains reach the physical page at 0x140000000
+      dsp reads and writes it at device address 0x7ffff000, and doesn't share it with network
+      network reads it at device address 0x0, and shares it read-write with dsp
+    too wide: line 2: inbound would do
+    escaping: 1 page, in 1 alias with network
+
+    """
+
+  with_files(pipeline(), shares, () => {
+    expect run_command("image --all shares --domain network")
+      == CommandResult { exit_code: 1, stdout }
+  })
+}
+
+test "--domain counts each of its pages once" with scenarios {
+  var image = Image(["camera", "dsp", "network"], 40)
+  image.map(0, 0, 2, :block_1g)
+  image.map(1, 0, 0x4_0000, :block_1g, read_bit)
+  image.map(2, 0, 0x4_0001, :block_1g, read_bit)
+  stdout = """
+    alias: two domains reach the physical page at 0x40000000 (first of 2, through 0x40001fff)
+      camera reads and writes it at device address 0x3fffe000, and doesn't share it with dsp
+      dsp reads it at device address 0x0, and doesn't share it with camera
+    alias: two domains reach the physical page at 0x40001000
+      camera reads and writes it at device address 0x3ffff000, and doesn't share it with network
+      network reads it at device address 0x0, and doesn't share it with camera
+    escaping: 2 pages, in 2 aliases with camera
+
+    """
+
+  with_files(image, "", () => {
+    expect run_command("image --domain camera shares") == CommandResult { exit_code: 1, stdout }
+  })
+}
+
+test "--domain lists the notes on its own lines and on those that name it" with scenarios {
+  stdout = """
+    unused: line 2: 2 of 4 pages, first 0x40002000
+    too wide: line 2: outbound would do
+    too wide: line 6: outbound would do
+    unused: line 7: 1 of 2 pages, first 0x140001000
+    isolated: no page escapes its owner (3 domains, 4 mappings)
+
+    """
+
+  with_files(pipeline(), both_rings, () => {
+    expect run_command("--domain dsp image shares") == CommandResult { stdout }
+  })
+}
+
+test "--domain ends a pass with the whole table's counts" with scenarios {
+  shares = both_rings + "camera heater 0x200000000 1 read-only\n"
+  stdout = """
+    unused: line 8: 1 of 1 page, first 0x200000000
+    isolated: no page escapes its owner (4 domains, 5 mappings)
+
+    """
+
+  with_files(pipeline_with_heater(), shares, () => {
+    expect run_command("--domain heater image shares") == CommandResult { stdout }
+  })
+}
+
+test "--domain doesn't pass a table whose aliases are all between other domains" with scenarios {
+  stdout = """
+    unused: line 1: 1 of 1 page, first 0x200000000
+    escaping: 0 pages, in 0 aliases with heater
+
+    """
+
+  with_files(pipeline_with_heater(), "camera heater 0x200000000 1 read-only", () => {
+    expect run_command("--domain heater image shares") == CommandResult { exit_code: 1, stdout }
+  })
+}
+
+test "--domain refuses a name that isn't exactly a domain's" with scenarios {
+  name = each("Camera", "cam", "cameras", "0", "--all", "-h")
+  with_files(pipeline(), each(both_rings, ""), () => {
+    expect run_command("--domain {name} image shares")
+      == refused("image has no domain named {name}")
+    expect run_command("--domain= image shares") == refused(`image has no domain named ""`)
+  })
+}
+
+test "--domain takes a name that starts with a dash" with scenarios {
+  stdout = "escaping: 0 pages, in 0 aliases with -north\n"
+  with_files(pipeline(["camera", "dsp", "network", "-north"]), "", () => {
+    expect run_command(each("--domain -north image shares", "--domain=-north image shares"))
+      == CommandResult { exit_code: 1, stdout }
+  })
+}
+
+test "--domain needs a name, and can't be repeated as --all can" with scenarios {
+  with_files(pipeline(), both_rings, () => {
+    expect run_command("image shares --domain")
+      == refused("--domain needs a value after it: NAME (see --help)")
+    expect run_command("--domain image shares")
+      == refused("too few arguments for IMAGE SHARES: expected 2 (see --help)")
+    expect run_command("--domain camera --domain {each("dsp", "camera")} image shares")
+      == refused("--domain was given twice (see --help)")
+    expect run_command("--all --all image shares") == run_command("--all image shares")
+  })
+}
+
+test "--domain refuses bad input, whichever domain it's about" with scenarios {
+  name = each("camera", "usb")
+  with_files(pipeline(), both_rings + "network dsp 0x140000800 1 inbound\n", () => {
+    expect run_command("--domain {name} image shares")
+      == refused("shares: line 8: the address has to be a multiple of 0x1000")
+    expect run_command("--domain {name} shares shares")
+      == refused("shares: it isn't a remapping table image")
+  })
+}
+
+test "the help names --domain, and isn't given along with it" with scenarios {
+  with_files(ring(), "", () => {
+    expect run_command("--help").stdout
+      .contains("  --domain NAME  list only what --all says of this domain\n")
+    expect run_command("--domain dsp -h")
+      == refused("-h or --help has to be the only argument (see --help)")
+  })
+}

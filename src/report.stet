@@ -1,4 +1,4 @@
-// Puts a verdict, or the findings of --all, into words.
+// Puts a verdict, or the findings of --all or --domain, into words.
 import ./aliases { Access, Alias }
 import ./contents { declares }
 import ./declarations { Declaration }
@@ -149,7 +149,8 @@ pub fn last_line(found: Findings, names: [Text], shares: Shares) -> Text {
 
   escaping = PageSet.of(found.runs.map(run => PageRange { first: run.alias.page, end: run.end }))
   page_count = escaping.page_count().with_noun("page", "pages")
-  "escaping: {page_count}, in {found.runs.size.with_noun("alias", "aliases")}\n"
+  with_whom = if found.domain is some(domain) { " with {names[domain]}" } else { "" }
+  "escaping: {page_count}, in {found.runs.size.with_noun("alias", "aliases")}{with_whom}\n"
 }
 
 fn alias_text(alias: Alias, extent: Str, names: [Text], shares: Shares) -> Text {
