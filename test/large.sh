@@ -56,6 +56,9 @@ too wide: line {i + 1}: outbound would do'
 max_seconds=60
 expect_verdict 1 --all pages shares < report
 
+# With two domains, all of that concerns each of them.
+sed '$s/$/ with b/' report | expect_verdict 1 --domain b pages shares
+
 # Scattered pages, each alone in its leaf table, so 16 million absent entries lie between them.
 repeat 16384 'a {i << 21:#x} {i << 21:#x} 4k rw' 'b {i << 21:#x} {(i << 21) + 4096:#x} 4k rw' |
   build_image > scattered

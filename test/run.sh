@@ -25,6 +25,22 @@ unused: line 6: 512 of 512 pages, first 0xa0000000
 escaping: 2 pages, in 1 alias
 END
 
+expect_verdict 1 --domain camera image narrow <<END
+alias: two domains reach the physical page at 0x80003000 (first of 2, through 0x80004fff)
+  camera reads and writes it at device address 0x203000, and shares it read-write with dsp
+  dsp reads and writes it at device address 0x5000, and shares it read-only with camera
+escaping: 2 pages, in 1 alias with camera
+END
+
+expect_verdict 1 image narrow --domain network <<END
+unused: line 6: 512 of 512 pages, first 0xa0000000
+escaping: 0 pages, in 0 aliases with network
+END
+
+expect_verdict 2 --domain Camera image shares <<END
+dma-verify: image has no domain named Camera
+END
+
 expect_verdict 0 image shares --all <<END
 isolated: no page escapes its owner (3 domains, 7 mappings)
 END
