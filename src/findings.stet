@@ -13,8 +13,26 @@ pub data Findings {
   notes: List<Note>,
 }
 
-// With no domain, it keeps everything.
+// It has the audit's verdict, and just those of its runs and notes that concern the domain, in the
+// audit's order. With no domain, it has them all.
+pub spec fn Findings.is_part_of(self, audit: Audit) -> Bool {
+  @is_isolated == audit.runs.is_empty()
+    and @mapping_count == audit.mapping_count
+    and match @domain {
+      none => @runs == audit.runs and @notes == audit.notes
+      some(own) => {
+        @runs == audit.runs.filter(
+          run => run.alias.first.domain == own or run.alias.second.domain == own
+        )
+          and @notes
+            == audit.notes.filter(note => note.line.domain == own or note.line.partner == own)
+      }
+    }
+}
+
 pub fn Findings.new(take audit: Audit, domain: Domain?) -> Findings {
+  claim result.domain == domain and result.is_part_of(old audit)
+
   is_isolated = audit.runs.is_empty()
   if domain is some(own) {
     audit.runs.retain(run => run.alias.first.domain == own or run.alias.second.domain == own)

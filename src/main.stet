@@ -51,8 +51,18 @@ fn load_shares(file: cli.File, names: [Text], top: Page) -> Shares {
   Shares(declared)
 }
 
-// Returns none if the command line doesn't ask for one domain.
+// It's the domain whose name the command line gives, or none if that gives no name.
+spec fn is_chosen(domain: Domain?, options: Options, names: [Text]) -> Bool {
+  match options.domain {
+    none => domain is none
+    some(name) => domain is some(at) and at < names.size and names[at] == name.text()
+  }
+}
+
 fn chosen_domain(options: Options, names: [Text]) -> Domain? {
+  claim fails == (options.domain is some(name) and not names.has(name.text()))
+  claim if succeeds { is_chosen(result, options, names) }
+
   name = (try options.domain).text()
   Domain(names.find(name) else fail Failure.bad_input("{options.image} has no domain named {name}"))
 }
@@ -68,7 +78,7 @@ fn blame_output(e: io.Error) -> Failure { :no_verdict("the verdict couldn't be w
 // would do that too, but it exits with 141 on a closed pipe.
 fn print_findings(found: Findings, names: [Text], shared: Shares) {
   claim if succeeds {
-    io.printed() is some(words) and words.starts_with(report.listing(found.runs, names, shared))
+    io.printed() is some(words) and report.shows(words, found, names, shared)
   }
 
   for batch in found.runs.chunks(1000) {
@@ -79,7 +89,14 @@ fn print_findings(found: Findings, names: [Text], shared: Shares) {
     io.write_stdout(report.runs_text(batch, names, shared))
   }
 
-  for batch in found.notes.chunks(1000) { io.write_stdout(report.notes_text(batch)) }
+  for batch in found.notes.chunks(1000) {
+    invariant io.printed() is some(words)
+      and words + report.notes_listing(_rest.remaining().flat_map(each => each))
+        == report.listing(found.runs, names, shared) + report.notes_listing(found.notes)
+
+    io.write_stdout(report.notes_text(batch))
+  }
+
   io.write_stdout(report.last_line(found, names, shared))
 }
 
@@ -116,10 +133,14 @@ fn run(options: Options) -> u8 {
     }
   }
 
-  claim if succeeds and options.all and options.domain is none {
+  claim if succeeds and (options.all or options.domain is not none) {
     io.printed() is some(words) and any verifier.audit(_, shared) returned audit {
       any Table.domain_names returned names {
-        words.starts_with(report.listing(audit.runs, names, shared))
+        any Findings.new returned found {
+          is_chosen(found.domain, options, names)
+            and found.is_part_of(audit)
+            and report.shows(words, found, names, shared)
+        }
       }
     }
   }
@@ -168,6 +189,14 @@ spec fn only_asks_for_help() -> Bool {
     and last Env.args returned [_]
 }
 
+// The command line gives a name that isn't among the walker's.
+spec fn asks_for_unknown_domain() -> Bool {
+  Table.domain_names returned _ and any cli.read<Options>(_, _, _, _, _) returned options {
+    options.domain is some(name)
+      and every Table.domain_names returned names { not names.has(name.text()) }
+  }
+}
+
 fn main() -> u8 {
   // The files are those that the command line names.
   claim before run(options) {
@@ -187,12 +216,15 @@ fn main() -> u8 {
       or Table.load failed :bad_image(_)
       or io.read_text failed _
       or declarations.parse failed _
-      or chosen_domain failed _)
+      or asks_for_unknown_domain())
   claim (result == 3)
     == (Table.load failed :out_of_memory
       or verifier.verify failed _
       or verifier.audit failed _
       or io.write_stdout failed _)
+
+  // Input that's refused gets no part of a report.
+  claim if result == 2 { io.write_stdout never called }
 
   options = cli.read<Options>("dma-verify", reject_repeats: true, prints_help: false) catch e {
     // The help exits with 0, which a build that named its files would take for a pass.

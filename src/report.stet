@@ -88,6 +88,15 @@ pub fn text(verdict: Verdict, names: [Text], shares: Shares) -> Text {
   }
 }
 
+// The words are the aliases, the notes and the last line. Those of an alias or a note don't depend
+// on the domain that was asked for.
+pub spec fn shows(words: [u8], found: Findings, names: [Text], shares: Shares) -> Bool {
+  words
+    == listing(found.runs, names, shares)
+      + notes_listing(found.notes)
+      + last_line(found, names, shares).bytes
+}
+
 pub spec fn listing(found: [Run], names: [Text], shares: Shares) -> [u8] {
   found.flat_map(run => run_text(run, names, shares).bytes)
 }
@@ -126,25 +135,35 @@ fn run_text(run: Run, names: [Text], shares: Shares) -> Text {
   alias_text(run.alias, extent, names, shares)
 }
 
-pub fn notes_text(found: [Note]) -> Text {
-  var words = ""
-  for note in found {
-    line = note.line
-    if note.unused is some(unused) {
-      total = (line.pages.end - line.pages.first).with_noun("page", "pages")
-      amount = "{unused.count.with_commas()} of {total}"
-      words.add("unused: line {line.line_number}: {amount}, first {address(unused.first)}\n")
-    }
+pub spec fn notes_listing(found: [Note]) -> [u8] { found.flat_map(note => note_text(note).bytes) }
 
-    if note.narrower is some(mode) {
-      words.add("too wide: line {line.line_number}: {mode.word} would do\n")
-    }
+pub fn notes_text(found: [Note]) -> Text {
+  claim result == notes_listing(found)
+
+  var words = ""
+  for note in found { words.add(note_text(note)) }
+  words
+}
+
+fn note_text(note: Note) -> Text {
+  line = note.line
+  var words = ""
+  if note.unused is some(unused) {
+    total = (line.pages.end - line.pages.first).with_noun("page", "pages")
+    amount = "{unused.count.with_commas()} of {total}"
+    words.add("unused: line {line.line_number}: {amount}, first {address(unused.first)}\n")
+  }
+
+  if note.narrower is some(mode) {
+    words.add("too wide: line {line.line_number}: {mode.word} would do\n")
   }
 
   words
 }
 
 pub fn last_line(found: Findings, names: [Text], shares: Shares) -> Text {
+  claim result.starts_with(if found.is_isolated { "isolated: " } else { "escaping: " })
+
   if found.is_isolated { return text(:isolated(found.mapping_count), names, shares) }
 
   escaping = PageSet.of(found.runs.map(run => PageRange { first: run.alias.page, end: run.end }))
