@@ -37,6 +37,18 @@ their device addresses and the page.
   that can't write any of the line's used pages, if it has some. Notes never change the exit code.
 - The last line counts each escaping page once. For a pass, it's the usual `isolated:` line.
 
+`--domain NAME`, anywhere among the arguments, prints the part of that report that concerns one
+domain: the aliases that it's in, and the notes on the lines that have it as domain or partner. The
+`escaping:` line counts just those aliases. A name that isn't exactly one of the image's is refused,
+and so is a second `--domain`. Giving `--all` as well changes nothing.
+
+    $ tmp/main --domain network tmp/instrument.image tmp/narrow.shares
+    unused: line 6: 512 of 512 pages, first 0xa0000000
+    escaping: 0 pages, in 0 aliases with network
+
+**The verdict is still the whole table's.** That run exits with 1, since camera and dsp are in an
+alias, though network is in none. Only a table with no alias at all ends with `isolated:`.
+
 It exits with 0 if the table is isolated, 1 for an alias, and 2 if an input is refused. It exits
 with 3 if the walker gives an impossible answer or lacks the memory to load the image, or if the
 verdict can't be written. Stet's runtime adds 2 if it can't start, as when main.foreign is missing,
@@ -50,6 +62,7 @@ entry counts once for each domain that uses its table. Loading takes memory for 
 image, and it's slower if hundreds of domains all share the same pages. With `--all`, a million
 mappings take 4 seconds and 130 MB, or up to 11 seconds and 290 MB with a million aliases or lines
 of shares. It's slower if thousands of pairs of domains declare ranges where their pages alternate.
+`--domain` does the same check as `--all`, and only saves the time of printing the rest.
 
 **The image** has a three-level tree for each domain, with 4 KiB pages and blocks of 2 MiB or 1 GiB.
 walker/remap.h gives its format. That file and walker/remap.c are the whole walker, in standard C,
@@ -113,9 +126,14 @@ physical space, and that each answer stays in range and is true of every page th
 - `--all` lists a page for two domains just when they break the rule there, and only once for that
   pair. Each alias is a longest run and shows the two accesses, and the list is sorted.
 - `--all` works out a note for each line of the shares that has unused pages or is too wide, with
-  the right count, first page and mode, and says neither of any other line. Printing the notes is
-  only tested.
+  the right count, first page and mode, and says neither of any other line. Putting a note
+  into words is only tested.
 - Dropping the unused pages and narrowing the modes as the notes say never makes a pass fail.
+- `--domain` prints just those aliases and notes of `--all` that concern the named domain, in the
+  same words and order, and then the last line. That starts with `isolated:`, and the exit code is
+  0, only if the whole table passes.
+- A name for `--domain` that isn't among the walker's is refused with exit code 2, before any of a
+  report is written.
 - Once the command has started, the exit codes 0 to 3 have just the causes given above. Without a
   pass, it only exits with 0 if it has a single argument, which asks for help.
 
@@ -140,9 +158,11 @@ physical space, and that each answer stays in range and is true of every page th
     and on cut and damaged copies of them. A stand-in makes the calls that Stet would.
 - The wording of a refusal, and the counts that are printed with a pass.
 - With `--all`: that it ends without a panic, the length and last byte that are printed for an
-  alias, the wording and order of the notes, the last line, and that blocks give the same report as
-  single pages. Its aliases and notes are also compared with a page-by-page model, in
-  src/by_page.tests.
+  alias, the wording and order of the notes, the last line after its first word, and that blocks
+  give the same report as single pages. Its aliases and notes are also compared with a page-by-page
+  model, in src/by_page.tests.
+- With `--domain`: the counts and the name in the last line, and that it's refused with no name or
+  more than once. Its aliases and notes are also compared with that model.
 - That the walker gets one query for each mapping and each gap, and that large tables aren't checked
   page by page, or by every pair of mappings (test/large.sh).
 
