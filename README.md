@@ -95,47 +95,55 @@ extra domain to the image that maps all of it and shares none of it. A device th
 is then reported as an alias.
 
 ## What's proved
-The proofs stop at the C. They cover the runs that don't crash or run out of memory.
+The proofs stop at the C, and cover the runs that finish. That a whole run does finish, without
+crashing, is only tested.
 
 **If the walker tells the truth,** which means that it gives the real domains and the top of the
 physical space, and that each answer stays in range and is true of every page that it speaks for:
-- The verifier gives a verdict, and never blames the walker.
-- The table passes just when no two device pages of different domains lead to a physical page that
-  those domains don't share. That's the page-by-page rule, whatever the size of the entries.
+- The verifier never blames the walker in place of giving a verdict.
+- The table passes just when no two domains reach a physical page in a way that their declarations
+  don't allow. That's judged page by page, whatever the size of the entries.
 - Both addresses of a reported alias lead to the reported page, with the reported rights.
-- All of that holds with `--all` too, so the verdict is the same. It lists a page for two domains
-  just when two of their device pages lead there and break the rule.
+- All of that holds with `--all` or `--domain` too, so the verdict is the same.
 
-**Whatever the walker answers,** taking its word for what each domain reaches:
-- A table passes only after the walker's answers have covered every device address of every domain,
-  and the check has had every mapping among them. That takes no more queries than there are pages.
-- In a table that passes, two domains reach the same page only if each declares it to the other. A
-  domain can write it only if both have declared that this domain may.
-- Without `--all`, the search ends, and finds an alias just when there's one, so it never objects to
-  sharing that's allowed. The two accesses that it reports break the rule with their own rights.
-- Scanning a whole block at once finds the same page as taking its pages in turn. Mapping each of a
-  block's pages by itself doesn't change the verdict.
-- No mapping or declaration that's accepted runs past the top of the physical space.
-- The walker is given the image file. The check is given the declarations of the shares file, each
-  with its line's number, domain, partner, pages and mode, and with none added or left out.
+The rest holds whatever the walker answers, taking its word for what each domain reaches.
+
+**The input**
+- The walker is given the image file. The check is given just the declarations of the shares file,
+  each with its line's number, domain, partner, pages and mode.
 - Shares that can be read as UTF-8 are refused just when a line is malformed, names an unknown
   domain or the same one twice, runs past the top, or has a bare carriage return.
+- No mapping or declaration that's accepted runs past the top of the physical space.
+
+**The verdict**
+- A table passes only after the walker has answered for every device address of every domain, and
+  every mapping among its answers has been checked. That takes no more queries than there are pages.
+- In a table that passes, two domains reach the same page only if each declares it to the other. A
+  domain can write it only if both have declared that this domain may.
+- An alias is found just when there is one, so sharing that's allowed is never reported. The two
+  addresses that are reported break the sharing rules with their own rights.
+- Without `--all` or `--domain`, the search among the mappings always finishes without crashing.
+- Scanning a whole block at once finds the same page as taking its pages in turn. Mapping each of a
+  block's pages by itself doesn't change the verdict.
 - The counterexample that's printed is the one that the walker confirmed: its page, both domains,
-  their device addresses and rights, and the mode that each one's declarations add up to. With
-  `--all`, the output starts with those for every alias, in order.
-- `--all` lists a page for two domains just when they break the rule there, and only once for that
-  pair. Each alias is a longest run and shows the two accesses, and the list is sorted.
-- `--all` works out a note for each line of the shares that has unused pages or is too wide, with
-  the right count, first page and mode, and says neither of any other line. Putting a note
-  into words is only tested.
-- Dropping the unused pages and narrowing the modes as the notes say never makes a pass fail.
+  their device addresses and rights, and the mode that each one's declarations add up to.
+- Once the command has started, the exit codes 0 to 3 have just the causes given above. Without a
+  pass, it only exits with 0 if it has a single argument, which asks for help.
+
+**`--all` and `--domain`**
+- `--all` finds a page for two domains just when they break the sharing rules there, and only once
+  for that pair. Each alias is a longest run and shows the two accesses, and the list is sorted.
+- It prints a counterexample for the first page of every alias, in that order.
+- It works out a note for just those lines of the shares that have unused pages or are too wide,
+  with the right count, first page and mode.
+- Dropping just the unused pages, and narrowing the modes as the notes say, never makes a pass fail.
+  A line's unused pages needn't be next to each other, and its note gives only the first.
 - `--domain` prints just those aliases and notes of `--all` that concern the named domain, in the
   same words and order, and then the last line. That starts with `isolated:`, and the exit code is
   0, only if the whole table passes.
 - A name for `--domain` that isn't among the walker's is refused with exit code 2, before any of a
   report is written.
-- Once the command has started, the exit codes 0 to 3 have just the causes given above. Without a
-  pass, it only exits with 0 if it has a single argument, which asks for help.
+- Putting an alias's length, a note or the last line's counts into words is only tested.
 
 ## What's checked on every run
 - Before an alias is reported, the walker translates both of its addresses again, and has to give
@@ -157,10 +165,9 @@ physical space, and that each answer stays in range and is true of every page th
   - test/glue_sanitizers.sh does the same for src/walker.c, which connects it to Stet, on two images
     and on cut and damaged copies of them. A stand-in makes the calls that Stet would.
 - The wording of a refusal, and the counts that are printed with a pass.
-- With `--all`: that it ends without a panic, the length and last byte that are printed for an
-  alias, the wording and order of the notes, the last line after its first word, and that blocks
-  give the same report as single pages. Its aliases and notes are also compared with a page-by-page
-  model, in src/by_page.tests.
+- With `--all`: the length and last byte that are printed for an alias, the wording and order of the
+  notes, the last line after its first word, and that blocks give the same report as single pages.
+  Its aliases and notes are also compared with a page-by-page model, in src/by_page.tests.
 - With `--domain`: the counts and the name in the last line, and that it's refused with no name or
   more than once. Its aliases and notes are also compared with that model.
 - That the walker gets one query for each mapping and each gap, and that large tables aren't checked
