@@ -31,3 +31,39 @@ README.md or NOTES.md names each of these gaps, so none is counted as a bug.
    about 2 minutes with `--all` or `--domain`. With 100 domains and 4,096 pages it's 3 s, or 14 s.
    The other slow case is milder: 100 domains whose million pages alternate, all declared between
    each pair, take 16 s with `--all`. Neither is likely in a small instrument.
+
+## 2027-01-07, at db2df68
+**No bug found.** This review looked where the one above didn't, again on the built program.
+
+- 1,500 random tables, with 12 to 52 address bits, a single domain, empty domains, junk in absent
+  entries, and names like `0x1000` and `read-only`. Each verdict matched a page-by-page model. The
+  aliases stayed the same with blocks split into pages, the domains reversed, or the lines split,
+  doubled and shuffled. Following the notes kept every pass.
+- Interrupted runs: five signals, and a killed walker, while reading, walking and printing. None
+  exited with 0. A run paused for 70 s, pipes stalled as long, non-blocking pipes, a terminal and a
+  socket for output all gave the whole answer.
+- Build machines: one core, a busy machine, eight runs at once, an empty environment, closed
+  streams, low limits, odd file names, and the command reached through a link or the PATH.
+- Shares cut at every byte, in UTF-16 or Latin-1, with control characters, merge markers, other
+  spellings of numbers, a 200 MB comment, or 20 million blank lines.
+- A million mappings in random order, on one scratch page, under a million nested lines, or in one
+  domain with 2,000 partners (3 to 12 s each), and 64 GiB mapped by single pages (a minute, 2 GB).
+
+### For the owner to decide
+The four gaps above are still open. These three are new. None lets a bad table pass.
+
+5. **`--domain` can take minutes to print one line.** Give 64 domains the same top table by mistake,
+   mapping 16,384 writable pages, no two adjacent. Add a domain `solo` with one page of its own, and
+   use empty shares. The plain check reports an alias in 4 s. `--domain solo` takes 212 s and 1.6 GB
+   to print `escaping: 0 pages, in 0 aliases with solo`. With 32 domains it's 52 s, against 61 s for
+   `--all`. So it meets the ticket, and README.md says that it does the same check as `--all`. Should
+   its time depend on just that domain's aliases?
+6. **A comment runs on past a Unicode line break, and hides the next declaration.** In
+   example/instrument.shares, replace the line feed after `# the mailbox ring` with U+2028. It exits
+   with 1, and says that dsp "doesn't share it with camera", though an editor that breaks the line
+   there shows the declaration. U+2029, U+0085, a form feed and a vertical tab do the same.
+   README.md says that lines end in LF or CR LF. Should these be refused, as a bare carriage return is?
+7. **A low limit on file size looks like a crash of the walker.** After bash's `ulimit -f 512`, the
+   example exits with 101 and a stack trace, saying "the program has too many open files". It works
+   with `ulimit -f 1024`, even on an 8 MB image. The message is from Stet's runtime, and the input
+   isn't the cause, so it isn't counted as a bug. Should README.md name that limit?
