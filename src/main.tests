@@ -420,7 +420,9 @@ test "--all prints its notes between the aliases and the last line" with scenari
     alias: two domains reach the physical page at 0x11000
       camera reads and writes it at device address 0x11000, and shares it read-write with dsp
       dsp reads and writes it at device address 0x1000, and shares it inbound with camera
-    unused: line 1: 2 of 5 pages, first 0x12000
+    unused: line 1: 2 of 5 pages, in separate runs
+      1 page at 0x12000
+      1 page at 0x14000
     unused: line 2: 1 of 4 pages, first 0x12000
     too wide: line 3: inbound would do
     escaping: 1 page, in 1 alias
@@ -429,6 +431,78 @@ test "--all prints its notes between the aliases and the last line" with scenari
 
   with_files(image, shares, () => {
     expect run_command("image shares --all") == CommandResult { exit_code: 1, stdout }
+  })
+}
+
+test "a note lists its unused pages if they're in separate runs" with scenarios {
+  var image = Image(["a", "b"], 40)
+  for domain in 0..2 {
+    image.map(domain, 0, 1, rights: read_bit)
+    image.map(domain, 1, 3, rights: read_bit)
+  }
+
+  stdout = """
+    unused: line 1: 2 of 4 pages, in separate runs
+      1 page at 0x0
+      1 page at 0x2000
+    unused: line 2: 1 of 3 pages, first 0x2000
+    isolated: no page escapes its owner (2 domains, 4 mappings)
+
+    """
+
+  with_files(image, "a b 0x0 4 read-only\nb a 0x1000 3 read-only\n", () => {
+    expect run_command("--all image shares") == CommandResult { stdout }
+  })
+}
+
+test "a note lists eight runs, and counts the pages in the rest" with scenarios {
+  var image = Image(["camera", "dsp"], 40)
+  image.map(0, 0, 0, :block_1g)
+  for at, page in [0x11, 0x13, 0x14, 0x16, 0x21, 0x23, 0x25, 0x31, 0x33, 0x35] {
+    image.map(1, at, page, rights: read_bit)
+  }
+
+  shares = """
+    camera dsp 0x10000 35 outbound  # eight runs
+    camera dsp 0x10000 36 read-only  # eight runs, ending on a used page
+    camera dsp 0x10000 37 read-write  # nine runs
+    camera dsp 0x35000 1 outbound
+    camera dsp 0x33000 1 outbound
+    dsp camera 0x0 2000 inbound  # ten runs
+    """
+
+  next_seven = """
+      1 page at 0x12000
+      1 page at 0x15000
+      10 pages at 0x17000
+      1 page at 0x22000
+      1 page at 0x24000
+      11 pages at 0x26000
+      1 page at 0x32000
+    """
+
+  stdout = """
+    unused: line 1: 27 of 35 pages, in separate runs
+      1 page at 0x10000
+    {next_seven}
+    unused: line 2: 27 of 36 pages, in separate runs
+      1 page at 0x10000
+    {next_seven}
+    unused: line 3: 28 of 37 pages, in separate runs
+      1 page at 0x10000
+    {next_seven}
+      and 1 more page
+    too wide: line 3: outbound would do
+    unused: line 6: 1,990 of 2,000 pages, in separate runs
+      17 pages at 0x0
+    {next_seven}
+      and 1,947 more pages
+    isolated: no page escapes its owner (2 domains, 11 mappings)
+
+    """
+
+  with_files(image, shares, () => {
+    expect run_command("--all image shares") == CommandResult { stdout }
   })
 }
 
@@ -606,6 +680,32 @@ test "--domain lists the notes on its own lines and on those that name it" with 
 
   with_files(pipeline(), both_rings, () => {
     expect run_command("--domain dsp image shares") == CommandResult { stdout }
+  })
+}
+
+test "--domain lists a note's separate runs too" with scenarios {
+  var image = Image(["camera", "dsp", "network"], 40)
+  image.map(0, 0, 0, :block_1g)
+  image.map(1, 0, 0x600, :block_2m, read_bit)
+  image.map(1, 0x200, 0x400, :block_2m, read_bit)
+  image.map(2, 0, 0x11)
+  shares = """
+    camera network 0x10000 3 outbound
+    camera dsp 0x0 4096 read-write
+    dsp camera 0x400000 1024 inbound
+    """
+
+  stdout = """
+    unused: line 2: 3,072 of 4,096 pages, in separate runs
+      1,024 pages at 0x0
+      2,048 pages at 0x800000
+    too wide: line 2: outbound would do
+    escaping: 0 pages, in 0 aliases with dsp
+
+    """
+
+  with_files(image, shares, () => {
+    expect run_command("--domain dsp image shares") == CommandResult { exit_code: 1, stdout }
   })
 }
 

@@ -49,8 +49,10 @@ repeat 100000 'a b 0x0 300000 read-write' > shares
   repeat 100000 "alias: two domains reach the physical page at {(i + 1) << 13:#x}
   a reads and writes $at, and shares it read-write with b
   b reads $at, and doesn't share it with a"
-  repeat 100000 'unused: line {i + 1}: 199,999 of 300,000 pages, first 0x1000
-too wide: line {i + 1}: outbound would do'
+  repeat 100000 "unused: line {i + 1}: 199,999 of 300,000 pages, in separate runs
+$(repeat 8 '  1 page at {(2 * i + 1) << 12:#x}')
+  and 199,991 more pages
+too wide: line {i + 1}: outbound would do"
   echo 'escaping: 100,001 pages, in 100,001 aliases'
 } > report
 max_seconds=60
