@@ -23,7 +23,8 @@
 10. The report of `--all` is the same whether memory is mapped by blocks or by single pages, apart
     from the count of mappings.
 11. Dropping the unused pages and narrowing the modes, as the notes of `--all` say, never makes a
-    table that passes fail.
+    table that passes fail. Every page that an `unused` note shows is unused, and for a line with
+    eight runs or fewer, it shows them all.
 12. `--domain` lists just those aliases and notes of `--all` that concern the domain, in the same
     words and the same order. The verdict and the exit code are still the whole table's.
 13. A name for `--domain` that the image doesn't have is always refused.

@@ -37,6 +37,14 @@ their device addresses and the page.
   that can't write any of the line's used pages, if it has some. Notes never change the exit code.
 - The last line counts each escaping page once. For a pass, it's the usual `isolated:` line.
 
+An `unused` note says which pages to drop. If they make one run, it gives the first of them, as
+above. Otherwise it lists the runs, lowest first. After eight, a line such as `and 1,200 more pages`
+counts the pages in the rest.
+
+    unused: line 1: 2 of 4 pages, in separate runs
+      1 page at 0x0
+      1 page at 0x2000
+
 `--domain NAME`, anywhere among the arguments, prints the part of that report that concerns one
 domain: the aliases that it's in, and the notes on the lines that have it as domain or partner. The
 `escaping:` line counts just those aliases. A name that isn't exactly one of the image's is refused,
@@ -135,9 +143,11 @@ The rest holds whatever the walker answers, taking its word for what each domain
   for that pair. Each alias is a longest run and shows the two accesses, and the list is sorted.
 - It prints a counterexample for the first page of every alias, in that order.
 - It works out a note for just those lines of the shares that have unused pages or are too wide,
-  with the right count, first page and mode.
-- Dropping just the unused pages, and narrowing the modes as the notes say, never makes a pass fail.
-  A line's unused pages needn't be next to each other, and its note gives only the first.
+  with the right count and mode.
+- A note's runs are the line's lowest longest runs of unused pages, in order. It has them all if
+  there are eight or fewer, and otherwise eight.
+- Dropping the pages of those runs, or all the unused pages, and narrowing the modes as the notes
+  say, never makes a pass fail.
 - `--domain` prints just those aliases and notes of `--all` that concern the named domain, in the
   same words and order, and then the last line. That starts with `isolated:`, and the exit code is
   0, only if the whole table passes.
@@ -167,7 +177,8 @@ The rest holds whatever the walker answers, taking its word for what each domain
 - The wording of a refusal, and the counts that are printed with a pass.
 - With `--all`: the length and last byte that are printed for an alias, the wording and order of the
   notes, the last line after its first word, and that blocks give the same report as single pages.
-  Its aliases and notes are also compared with a page-by-page model, in src/by_page.tests.
+  Its aliases and notes are also compared with a page-by-page model, in src/by_page.tests. The
+  words of `unused` notes are read back, and have to give just the pages to drop and the right rest.
 - With `--domain`: the counts and the name in the last line, and that it's refused with no name or
   more than once. Its aliases and notes are also compared with that model.
 - That the walker gets one query for each mapping and each gap, and that large tables aren't checked

@@ -149,12 +149,25 @@ fn writes_any(mappings: [Mapping], domain: Domain, used: [Page]) -> Bool {
   used.any(page => access(mappings, domain, page)?.rights is some(:write_only | :read_write))
 }
 
+// The longest stretches of these pages, which are in order.
+fn runs_of(listed: [Page]) -> List<PageRange> {
+  listed.filter(page => not listed.any(other => other == page - 1)).map(first => {
+    var end = first + 1
+    while listed.any(other => other == end) { end += 1 }
+    PageRange { first, end }
+  })
+}
+
 pub fn notes(mappings: [Mapping], declared: [Declaration]) -> List<Note> {
   var found = List<Note>()
   for line in declared {
     used = used_pages(mappings, line)
     others = pages_of(line).filter(page => not used.has(page))
-    unused = others.min().map(first => Unused { count: others.size, first })
+    unused: Unused? = if others.is_empty() {
+      none
+    } else {
+      Unused { count: others.size, runs: copy runs_of(others).first_items(8) }
+    }
 
     var mode = line.mode
     if not writes_any(mappings, line.domain, used) {

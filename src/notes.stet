@@ -1,19 +1,21 @@
 // Finds the lines of the shares that allow more than the table needs.
 import ./aliases { is_isolated, reaches, writes }
 import ./declarations { Declaration, Mode, mode_allowing }
-import ./page_sets { CountedSet, PageSet }
-import ./pages { Domain, Mapping, Page }
+import ./page_sets { CountedSet, PageSet, any_has, are_apart }
+import ./pages { Domain, Mapping, Page, PageRange }
 import ./shares
 
-// How many of a line's pages aren't reached by both of its domains, and the lowest of them.
-pub data Unused { count: Int, first: Page }
+const max_listed_runs = 8
+
+// How many of a line's pages aren't reached by both of its domains, and their lowest runs.
+pub data Unused { count: Int, runs: List<PageRange> }
 
 // `narrower` is the mode that would do, if the line's own is too wide.
 pub data Note { line: Declaration, unused: Unused?, narrower: Mode? }
 
 // Whoever follows the note drops this page from its line.
 spec fn Note.shows(self, page: Int) -> Bool {
-  @unused is some(Unused { count, first }) and first <= page < first + count
+  @unused is some(unused) and any_has(unused.runs, page)
 }
 
 spec fn is_used(mappings: [Mapping], line: Declaration, page: Int) -> Bool {
@@ -44,13 +46,30 @@ spec fn is_too_wide(mappings: [Mapping], line: Declaration) -> Bool {
   (any page: Page { is_used(mappings, line, page) }) and needed_mode(mappings, line) != line.mode
 }
 
+// It's a longest stretch of the line's unused pages.
+spec fn is_unused_run(run: PageRange, mappings: [Mapping], line: Declaration) -> Bool {
+  (every page in run.first..run.end { line.pages.has(page) and not is_used(mappings, line, page) })
+    and (run.first == line.pages.first or is_used(mappings, line, run.first - 1))
+    and (run.end == line.pages.end or is_used(mappings, line, run.end))
+}
+
+// They're in order, and only leave out an unused page if eight runs come before it.
+spec fn are_lowest_unused_runs(runs: [PageRange], mappings: [Mapping], line: Declaration) -> Bool {
+  runs.size <= 8
+    and are_apart(runs)
+    and (every run in runs { is_unused_run(run, mappings, line) })
+    and every page in line.pages.first..line.pages.end {
+      is_used(mappings, line, page)
+        or any_has(runs, page)
+        or (runs.size == 8 and every run in runs { run.end < page })
+    }
+}
+
 spec fn is_right(note: Note, mappings: [Mapping]) -> Bool {
   line = note.line
   (note.unused is none) == is_fully_used(mappings, line)
-    and (if note.unused is some(Unused { count, first }) {
-      line.pages.has(first)
-        and not is_used(mappings, line, first)
-        and (every page in line.pages.first..first { is_used(mappings, line, page) })
+    and (if note.unused is some(Unused { count, runs }) {
+      are_lowest_unused_runs(runs, mappings, line)
         and count == range_list(line.pages.first, line.pages.end)
           .count(page => not is_used(mappings, line, page))
     } else {
@@ -192,7 +211,11 @@ fn judge(line: Declaration, usage: Usage) -> Note {
     if is_usage_for(usage, mappings, line) { is_right(result, mappings) }
   }
 
-  first = usage.used.set.next_missing(line.pages.first)
+  runs = usage.used.set.gaps_in(line.pages, max_listed_runs)
+  prove if runs.first() is some(run) {
+    line.pages.has(run.first) and not usage.used.set.has(run.first)
+  }
+
   count = line.pages.end - line.pages.first - usage.used.count_in(line.pages)
   needed = mode_allowing(
     line.mode.lets_domain_write and usage.domain_writes.meets(line.pages),
@@ -201,12 +224,13 @@ fn judge(line: Declaration, usage: Usage) -> Note {
 
   Note {
     line,
-    unused: if first < line.pages.end { Unused { count, first } } else { none },
+    unused: if runs.is_empty() { none } else { Unused { count, runs } },
     narrower: if usage.used.set.meets(line.pages) and needed != line.mode { needed } else { none },
   }
 }
 
-// The trimmed lines still have this page of the line, in its own mode or the one that its note names.
+// The trimmed lines still have this page of the line, in its own mode or the one that its note
+// names.
 spec fn is_kept(line: Declaration, page: Int, notes: [Note], trimmed: [Declaration]) -> Bool {
   any kept in trimmed {
     kept.domain == line.domain
@@ -275,5 +299,23 @@ pub proof fn dropping_shown_pages_keeps_a_pass(
 pub proof fn shown_pages_are_unused(note: Note, mappings: [Mapping], page: Page) {
   require is_right(note, mappings), note.shows(page)
   claim note.line.pages.has(page)
-  claim not reaches(mappings, note.line.domain, page) or not reaches(mappings, note.line.partner, page)
+  claim not reaches(mappings, note.line.domain, page)
+    or not reaches(mappings, note.line.partner, page)
+}
+
+// A note with a single run only prints its start, so the count has to be its length.
+pub proof fn single_run_has_the_count(note: Note, mappings: [Mapping], run: PageRange, count: Int) {
+  require is_right(note, mappings), note.unused == Unused { count, runs: [run] }
+  claim count == run.end - run.first
+
+  counts_one_run(mappings, note.line, run, note.line.pages.end)
+}
+
+proof fn counts_one_run(mappings: [Mapping], line: Declaration, run: PageRange, end: Page) {
+  require line.pages.first <= run.first, line.pages.first <= end
+  require every page in line.pages.first..end { is_used(mappings, line, page) != run.has(page) }
+  claim range_list(line.pages.first, end).count(page => not is_used(mappings, line, page))
+    == max(min(end, run.end) - run.first, 0)
+
+  if line.pages.first < end { counts_one_run(mappings, line, run, end - 1) }
 }

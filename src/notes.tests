@@ -18,8 +18,13 @@ test "a write to a page that only one side reaches doesn't justify a mode" {
     mapped(1, 0, 15, :read_only),
   ]
   line = declared(1, 10, 20, :outbound)
-  expect list([line], mappings)
-    == [Note { line, unused: Unused { count: 5, first: 15 }, narrower: Mode.read_only }]
+  expect list([line], mappings) == [
+    Note {
+      line,
+      unused: Unused { count: 5, runs: [PageRange { first: 15, end: 20 }] },
+      narrower: Mode.read_only,
+    },
+  ]
 }
 
 test "a line is judged by itself, even if another says the same" {
@@ -36,7 +41,7 @@ test "a line of every page, to a partner that maps nothing, is unused and not to
   top = pages.max_physical_pages
   line = declared(1, 0, top, :read_write)
   expect list([line], [mapped(0, top - 1, top, :read_only)])
-    == [Note { line, unused: Unused { count: top, first: 0 }, narrower: none }]
+    == [Note { line, unused: Unused { count: top, runs: [line.pages] }, narrower: none }]
 }
 
 test "the notes are the model's, by blocks or by single pages" (entries: Entries, lines: Lines) {

@@ -5,7 +5,7 @@ pub type PageSet { runs: List<PageRange> }
   // The runs are in order, with a gap between any two.
   claim are_apart(@runs)
 
-spec fn are_apart(runs: [PageRange]) -> Bool {
+pub spec fn are_apart(runs: [PageRange]) -> Bool {
   every j in 0..runs.size {
     every i in 0..j { runs[i].end < runs[j].first }
   }
@@ -107,6 +107,33 @@ pub fn PageSet.meets(self, range: PageRange) -> Bool {
   claim result == any page in range.first..range.end { @has(page) }
 
   @next_present(range.first) < range.end
+}
+
+// The lowest runs of the range's pages that aren't in the set, up to `limit` of them.
+pub fn PageSet.gaps_in(self, range: PageRange, limit: Size) -> List<PageRange> {
+  claim result.size <= limit and are_apart(result)
+  claim every gap in result { @has_gap(gap, range) }
+  claim every page in range.first..range.end {
+    @has(page)
+      or any_has(result, page)
+      or (result.size == limit and every gap in result { gap.end < page })
+  }
+
+  var gaps = List<PageRange>(), first = @next_missing(range.first)
+  while first < range.end and gaps.size < limit {
+    end = min(@next_present(first), range.end)
+    gaps.push(PageRange { first, end })
+    first = @next_missing(end)
+  }
+
+  gaps
+}
+
+// It's a longest run of the range's pages that aren't in the set.
+spec fn PageSet.has_gap(self, gap: PageRange, range: PageRange) -> Bool {
+  (every page in gap.first..gap.end { range.has(page) and not @has(page) })
+    and (gap.first == range.first or @has(gap.first - 1))
+    and (gap.end == range.end or @has(gap.end))
 }
 
 // A set that can count its pages in any range by two searches. `totals[i]` counts its first i runs.

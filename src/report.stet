@@ -3,7 +3,7 @@ import ./aliases { Access, Alias }
 import ./contents { declares }
 import ./declarations { Declaration }
 import ./findings { Findings }
-import ./notes { Note }
+import ./notes { Note, Unused }
 import ./page_sets { PageSet }
 import ./pages { Domain, Page, PageRange, Rights, page_bytes }
 import ./runs { Run }
@@ -148,18 +148,30 @@ pub fn notes_text(found: [Note]) -> Text {
 fn note_text(note: Note) -> Text {
   line = note.line
   var words = ""
-  if note.unused is some(unused) {
-    total = (line.pages.end - line.pages.first).with_noun("page", "pages")
-    amount = "{unused.count.with_commas()} of {total}"
-    words.add("unused: line {line.line_number}: {amount}, first {address(unused.first)}\n")
-  }
-
+  if note.unused is some(unused) { words.add(unused_text(line, unused)) }
   if note.narrower is some(mode) {
     words.add("too wide: line {line.line_number}: {mode.word} would do\n")
   }
 
   words
 }
+
+fn unused_text(line: Declaration, unused: Unused) -> Text {
+  heading = "unused: line {line.line_number}: {unused.count.with_commas()} of {length(line.pages)}"
+  if unused.runs is [only] { return "{heading}, first {address(only.first)}\n" }
+
+  var words = "{heading}, in separate runs\n"
+  for run in unused.runs { words.add("  {length(run)} at {address(run.first)}\n") }
+
+  rest = unused.count - unused.runs.sum(run => run.end - run.first)
+  if rest > 0 {
+    words.add("  and {rest.with_noun("more page", "more pages")}\n")
+  }
+
+  words
+}
+
+fn length(range: PageRange) -> Text { (range.end - range.first).with_noun("page", "pages") }
 
 pub fn last_line(found: Findings, names: [Text], shares: Shares) -> Text {
   claim result.starts_with(if found.is_isolated { "isolated: " } else { "escaping: " })
