@@ -3,6 +3,14 @@ example=$(dirname "$0")/../example
 
 build_image() { python3 "$example/build_image.py"; }
 
+# Prints each argument once for every i below a count, as a Python f-string.
+repeat() {
+  python3 -c '
+import sys
+for line in sys.argv[2:]:
+    print("\n".join(eval(f"[f{line!r} for i in range({sys.argv[1]})]")))' "$@"
+}
+
 # expect_verdict CODE ARGUMENT... runs the built program. Checks its exit code, and that what it
 # prints on both streams is this function's standard input. If $max_seconds is set, it has to end in
 # time.

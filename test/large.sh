@@ -3,14 +3,6 @@
 set -eu
 . "$(dirname "$0")/helpers.sh"
 
-# Prints each argument once for every i below a count, as a Python f-string.
-repeat() {
-  python3 -c '
-import sys
-for line in sys.argv[2:]:
-    print("\n".join(eval(f"[f{line!r} for i in range({sys.argv[1]})]")))' "$@"
-}
-
 # Two whole address spaces of 1 GiB blocks, offset by a page, and shared but for one page.
 repeat 512 'a {i << 30:#x} {i << 30:#x} 1g rw' 'b {i << 30:#x} {(i << 30) + 4096:#x} 1g rw' |
   build_image > blocks
