@@ -1,6 +1,7 @@
 // These tests run the real main, with the real walker, on a simulated machine.
 import server/scenarios { CommandResult, run_command, start_command, write_file }
 import ./images { Image, read_bit, write_bit }
+import ./trees
 import ./walker { LoadError, Target, Translation }
 
 // The camera has a 2 MiB block. The DSP reads one page of it, and has a page of its own.
@@ -731,6 +732,23 @@ test "--domain doesn't pass a table whose aliases are all between other domains"
 
   with_files(pipeline_with_heater(), "camera heater 0x200000000 1 read-only", () => {
     expect run_command("--domain heater image shares") == CommandResult { exit_code: 1, stdout }
+  })
+}
+
+test "--domain only asks the walker what the plain check does, and about its own aliases" (
+  entries: trees.Entries,
+) with scenarios {
+  set_time_limit(120s)
+  with_files(trees.image_of(entries), "", () => {
+    plain = run_command("image shares")
+    plain_queries = Table.translate.calls.size
+    for name in ["a", "b", "c"] {
+      earlier_queries = Table.translate.calls.size
+      ran = run_command("--domain {name} image shares")
+      expect ran.exit_code == plain.exit_code
+      expect Table.translate.calls.size - earlier_queries
+        <= plain_queries + 2 * ran.stdout.count("alias: ")
+    }
   })
 }
 
