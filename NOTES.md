@@ -1,10 +1,5 @@
 # Notes
 
-## Open questions
-- What should `--domain NAME` do if NAME is in no alias, but other domains are? The ticket doesn't
-  say. By rules 1 and 7 that isn't a pass, so it exits with 1, and ends with
-  `escaping: 0 pages, in 0 aliases with NAME`. The exit code can't tell that one driver is mended.
-
 ## Rules that must always hold
 1. If the verifier passes a table, no physical page can be reached from two domains, unless they
    share it.
@@ -28,6 +23,10 @@
 12. `--domain` lists just those aliases and notes of `--all` that concern the domain, in the same
     words and the same order. The verdict and the exit code are still the whole table's.
 13. A name for `--domain` that the image doesn't have is always refused.
+14. If only other domains have aliases, `--domain NAME` exits with 1, and its last line is
+    `escaping: 0 pages, in 0 aliases with NAME`.
+15. `--domain` takes about the time and memory of the plain check, plus what that domain's own
+    aliases and notes need.
 
 ## Other rules
 - Sharing is between pairs. If three domains reach a page, each of the three pairs has to declare it.
@@ -47,6 +46,8 @@
   change of rights does.
 - A note counts a page as used even if it's in an alias, and counts a domain as its writer even if
   the other side doesn't allow that.
+- With `--domain`, the walker confirms that domain's aliases and the one that the plain check finds.
+  So a wrong answer that only shows in confirming another alias doesn't give exit code 3.
 - After `--`, `--all` and `--domain` are files' names, like any other argument there.
 - The argument after `--domain` is the name even if it starts with a dash, as a domain's name may.
   `--domain=NAME` works too.

@@ -70,7 +70,8 @@ entry counts once for each domain that uses its table. Loading takes memory for 
 image, and it's slower if hundreds of domains all share the same pages. With `--all`, a million
 mappings take 4 seconds and 130 MB, or up to 11 seconds and 290 MB with a million aliases or lines
 of shares. It's slower if thousands of pairs of domains declare ranges where their pages alternate.
-`--domain` does the same check as `--all`, and only saves the time of printing the rest.
+`--domain` takes the time and memory of the plain check, plus what that domain's own aliases and
+notes need. It doesn't work out the other domains'.
 
 **The image** has a three-level tree for each domain, with 4 KiB pages and blocks of 2 MiB or 1 GiB.
 walker/remap.h gives its format. That file and walker/remap.c are the whole walker, in standard C,
@@ -182,7 +183,8 @@ The rest holds whatever the walker answers, taking its word for what each domain
 - With `--domain`: the counts and the name in the last line, and that it's refused with no name or
   more than once. Its aliases and notes are also compared with that model.
 - That the walker gets one query for each mapping and each gap, and that large tables aren't checked
-  page by page, or by every pair of mappings (test/large.sh).
+  page by page, or by every pair of mappings (test/large.sh). That `--domain` doesn't wait for the
+  other domains' aliases or notes (test/one_domain.sh). Its memory was measured by hand.
 
 `stet prove --thorough` checks the proofs, and `stet test --thorough --scripts` runs the tests. The
 scripts need python3, `stet` on the PATH, and a `cc` that has both sanitizers.

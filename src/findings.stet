@@ -1,44 +1,56 @@
-// Picks out the part of an audit that's printed: all of it, or what concerns one domain.
+// Works out the report of --all, or just the part of it that concerns one domain.
+import ./aliases { Alias }
 import ./notes { Note }
-import ./pages { Domain }
+import ./page_sets { PageSet }
+import ./pages { Domain, Mapping }
 import ./runs { Run }
-import ./verifier { Audit }
+import ./shares { Shares }
 
-// `is_isolated` and `mapping_count` are the whole table's. So a table may fail with no runs here.
+// `mapping_count` is the whole table's. With a `domain`, so is `plain_alias`, which is what the
+// plain check finds. It isn't printed, but it fails the table even if there are no runs here.
 pub data Findings {
   domain: Domain?,
-  is_isolated: Bool,
   mapping_count: Size,
+  plain_alias: Alias?,
   runs: List<Run>,
   notes: List<Note>,
 }
 
-// It has the audit's verdict, and just those of its runs and notes that concern the domain, in the
-// audit's order. With no domain, it has them all.
-pub spec fn Findings.is_part_of(self, audit: Audit) -> Bool {
-  @is_isolated == audit.runs.is_empty()
-    and @mapping_count == audit.mapping_count
-    and match @domain {
-      none => @runs == audit.runs and @notes == audit.notes
-      some(own) => {
-        @runs == audit.runs.filter(
-          run => run.alias.first.domain == own or run.alias.second.domain == own
-        )
-          and @notes
-            == audit.notes.filter(note => note.line.domain == own or note.line.partner == own)
-      }
-    }
+pub fn Findings.is_isolated(self) -> Bool { @runs.is_empty() and @plain_alias is none }
+
+pub fn Findings.of_all(mappings: [Mapping], shares: Shares) -> Findings {
+  Findings {
+    domain: none,
+    mapping_count: mappings.size,
+    plain_alias: none,
+    runs: runs.find_all(mappings, shares),
+    notes: notes.list(shares.declarations, mappings),
+  }
 }
 
-pub fn Findings.new(take audit: Audit, domain: Domain?) -> Findings {
-  claim result.domain == domain and result.is_part_of(old audit)
+// Of the other domains' aliases it only looks for one, however many there are.
+pub fn Findings.of_domain(
+  domain: Domain,
+  take mappings: List<Mapping>,
+  shares: Shares,
+) -> Findings {
+  mapping_count = mappings.size
+  plain_alias = aliases.find(mappings, shares)
 
-  is_isolated = audit.runs.is_empty()
-  if domain is some(own) {
-    audit.runs.retain(run => run.alias.first.domain == own or run.alias.second.domain == own)
-    audit.notes.retain(note => note.line.domain == own or note.line.partner == own)
+  keep_overlapping(domain, edit mappings)
+  lines = shares.declarations.filter(line => line.domain == domain or line.partner == domain)
+  Findings {
+    domain,
+    mapping_count,
+    plain_alias,
+    runs: runs.find_with(domain, mappings, shares),
+    notes: notes.list(lines, mappings),
   }
+}
 
-  Audit { mapping_count, runs: listed, notes: noted } = take audit
-  Findings { domain, is_isolated, mapping_count, runs: listed, notes: noted }
+// A domain's aliases and notes only depend on who reaches the pages that it does.
+fn keep_overlapping(domain: Domain, edit mappings: List<Mapping>) {
+  own = mappings.filter(mapping => mapping.domain == domain)
+  reached = PageSet.of(own.map(mapping => mapping.pages))
+  mappings.retain(mapping => reached.meets(mapping.pages))
 }

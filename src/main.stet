@@ -101,13 +101,12 @@ fn print_findings(found: Findings, names: [Text], shared: Shares) {
 }
 
 spec fn has_passed() -> Bool {
-  verifier.verify returned :isolated(_)
-    or any verifier.audit returned audit { audit.runs.is_empty() }
+  verifier.verify returned :isolated(_) or any verifier.audit returned found { found.is_isolated() }
 }
 
 spec fn has_found_alias() -> Bool {
   verifier.verify returned :aliased(_)
-    or any verifier.audit returned audit { not audit.runs.is_empty() }
+    or any verifier.audit returned found { not found.is_isolated() }
 }
 
 spec fn were_read_from(file: cli.File, shared: Shares) -> Bool {
@@ -134,13 +133,9 @@ fn run(options: Options) -> u8 {
   }
 
   claim if succeeds and (options.all or options.domain is not none) {
-    io.printed() is some(words) and any verifier.audit(_, shared) returned audit {
+    io.printed() is some(words) and any verifier.audit(_, shared, _) returned found {
       any Table.domain_names returned names {
-        any Findings.new returned found {
-          is_chosen(found.domain, options, names)
-            and found.is_part_of(audit)
-            and report.shows(words, found, names, shared)
-        }
+        is_chosen(found.domain, options, names) and report.shows(words, found, names, shared)
       }
     }
   }
@@ -153,7 +148,7 @@ fn run(options: Options) -> u8 {
 
   // The check is given the declarations of the shares file, about that table's domains.
   claim before verifier.verify(_, shared) { were_read_from(options.shares, shared) }
-  claim before verifier.audit(_, shared) { were_read_from(options.shares, shared) }
+  claim before verifier.audit(_, shared, _) { were_read_from(options.shares, shared) }
 
   // The shares can only be refused for what that file says about those domains.
   claim before declarations.parse(text, names, _) {
@@ -172,10 +167,9 @@ fn run(options: Options) -> u8 {
   shared = load_shares(options.shares, names, table.physical_pages())
   domain = chosen_domain(options, names)
   if options.all or domain is not none {
-    audit = verifier.audit(table, shared) catch e { fail blame_walker(e, names) }
-    found = Findings(audit, domain)
+    found = verifier.audit(table, shared, domain) catch e { fail blame_walker(e, names) }
     print_findings(found, names, shared) catch e { fail blame_output(e) }
-    return if found.is_isolated { 0 } else { 1 }
+    return if found.is_isolated() { 0 } else { 1 }
   }
 
   verdict = verifier.verify(table, shared) catch e { fail blame_walker(e, names) }

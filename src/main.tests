@@ -581,6 +581,25 @@ test "--all lists nothing if the walker doesn't confirm one of its addresses" wi
   })
 }
 
+test "--domain gives no verdict if the walker doesn't confirm the other domains' alias"
+    with scenarios {
+  // The first two domains map one page, and the third maps nothing.
+  answer = Translation { target: Target { page: 5, rights: :read_only }, page_count: 1 }
+  for _ in 0..2 {
+    Table.translate.answer_next(answer)
+    Table.translate.answer_next(Translation { target: none, page_count: pages.device_pages - 1 })
+  }
+
+  Table.translate.answer_next(Translation { target: none, page_count: pages.device_pages })
+  Table.translate.answer_next(Translation { target: none, page_count: 1 })
+
+  stderr =
+    "dma-verify: the walker has a bug: its answer for camera's device address 0x0 can't be right\n"
+  with_files(pipeline(), "", () => {
+    expect run_command("--domain network image shares") == CommandResult { exit_code: 3, stderr }
+  })
+}
+
 test "a report of --all that can't be written gives no verdict" with scenarios {
   with_files(ring(), each("", one_way), () => {
     process = start_command("--all image shares")

@@ -174,9 +174,9 @@ fn unused_text(line: Declaration, unused: Unused) -> Text {
 fn length(range: PageRange) -> Text { (range.end - range.first).with_noun("page", "pages") }
 
 pub fn last_line(found: Findings, names: [Text], shares: Shares) -> Text {
-  claim result.starts_with(if found.is_isolated { "isolated: " } else { "escaping: " })
+  claim result.starts_with(if found.is_isolated() { "isolated: " } else { "escaping: " })
 
-  if found.is_isolated { return text(:isolated(found.mapping_count), names, shares) }
+  if found.is_isolated() { return text(:isolated(found.mapping_count), names, shares) }
 
   escaping = PageSet.of(found.runs.map(run => PageRange { first: run.alias.page, end: run.end }))
   page_count = escaping.page_count().with_noun("page", "pages")

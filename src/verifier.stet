@@ -4,7 +4,8 @@ part escapes
 import ./aliases { Access, Alias, is_forbidden, is_isolated }
 import ./contents { Contents, translations_are_true, walker_is_true_to }
 import ./declarations { Declaration }
-import ./notes { Note, are_notes_on }
+import ./findings { Findings }
+import ./notes { are_notes_on }
 import ./pages { DevicePage, Domain, Mapping, Page, device_pages }
 import ./runs { Run, are_aliases_in, breaks_rule, is_listed }
 import ./shares { Shares }
@@ -12,9 +13,6 @@ import ./survey { WalkerFault, has_every_answer, was_covered }
 import ./walker { Table, Target }
 
 pub type Verdict = isolated(mapping_count: Size) | aliased(Alias)
-
-// All that --all reports. The table passes if there are no runs.
-pub data Audit { mapping_count: Size, runs: List<Run>, notes: List<Note> }
 
 // The walker was asked about this very address, and gave this page and these rights.
 spec fn was_translated(access: Access, page: Page) -> Bool {
@@ -86,8 +84,7 @@ pub fn verify(table: Table, shares: Shares) -> Verdict {
 
   mappings = survey.mappings(table, Domain(table.domain_names().size), table.physical_pages())
   alias = aliases.find(mappings, shares) else return :isolated(mappings.size)
-  confirm(table, alias.first, alias.page)
-  confirm(table, alias.second, alias.page)
+  confirm_both(table, alias)
   :aliased(alias)
 }
 
@@ -122,7 +119,7 @@ spec fn lists_what_escapes(contents: Contents, declarations: [Declaration], foun
   }
 }
 
-pub fn audit(table: Table, shares: Shares) -> Audit {
+pub fn audit(table: Table, shares: Shares, domain: Domain?) -> Findings {
   // There's always a report, unless the walker says something false.
   claim every contents: Contents {
     if walker_is_true_to(contents) { succeeds }
@@ -131,14 +128,15 @@ pub fn audit(table: Table, shares: Shares) -> Audit {
   // The table passes just when a look at every pair of device pages would pass it, as in `verify`.
   claim every contents: Contents {
     if succeeds and walker_is_true_to(contents) {
-      (if result.runs.is_empty() { contents.is_isolated(shares.declarations) })
-        and every run in result.runs { is_escape(contents, shares.declarations, run.alias) }
+      (if result.is_isolated() { contents.is_isolated(shares.declarations) })
+        and (every run in result.runs { is_escape(contents, shares.declarations, run.alias) })
+        and if result.plain_alias is some(alias) { is_escape(contents, shares.declarations, alias) }
     }
   }
 
   // Such a look would find just the pages that are listed, for just those pairs of domains.
   claim every contents: Contents {
-    if succeeds and walker_is_true_to(contents) {
+    if succeeds and domain is none and walker_is_true_to(contents) {
       lists_what_escapes(contents, shares.declarations, result.runs)
     }
   }
@@ -146,18 +144,20 @@ pub fn audit(table: Table, shares: Shares) -> Audit {
   // The report is about all that the walker maps, at every address of every domain.
   claim if succeeds {
     any Table.domain_names returned names {
-      every domain in 0..names.size {
-        every page in 0..device_pages { was_covered(domain, page) }
+      every each in 0..names.size {
+        every page in 0..device_pages { was_covered(each, page) }
       }
     }
   }
 
   claim if succeeds {
     any survey.mappings returned found {
-      are_aliases_in(found, shares.declarations, result.runs)
-        and are_notes_on(shares.declarations, found, result.notes)
-        and result.runs.is_empty() == is_isolated(shares.declarations, found)
-        and (if result.runs.is_empty() { has_every_answer(found) })
+      (if domain is none {
+        are_aliases_in(found, shares.declarations, result.runs)
+          and are_notes_on(shares.declarations, found, result.notes)
+      })
+        and result.is_isolated() == is_isolated(shares.declarations, found)
+        and (if result.is_isolated() { has_every_answer(found) })
     }
   }
 
@@ -175,32 +175,34 @@ pub fn audit(table: Table, shares: Shares) -> Audit {
   }
 
   mappings = survey.mappings(table, Domain(table.domain_names().size), table.physical_pages())
-  found = runs.find_all(mappings, shares)
+  spec surveyed = mappings
+  found = match domain {
+    none => Findings.of_all(mappings, shares)
+    some(own) => Findings.of_domain(own, mappings, shares)
+  }
 
   // If the walker tells the truth, what's true of the mappings is true of the table.
   prove every contents: Contents {
-    if walker_is_true_to(contents) { are_mappings_of(contents, mappings) }
+    if walker_is_true_to(contents) { are_mappings_of(contents, surveyed) }
   }
 
   prove every contents: Contents {
-    if are_mappings_of(contents, mappings) {
-      lists_what_escapes(contents, shares.declarations, found)
-        and (if found.is_empty() { contents.is_isolated(shares.declarations) })
+    if domain is none and are_mappings_of(contents, surveyed) {
+      lists_what_escapes(contents, shares.declarations, found.runs)
+        and (if found.runs.is_empty() { contents.is_isolated(shares.declarations) })
     }
   } by {
-    aliases_are_what_escapes(contents, mappings, shares.declarations, found)
+    aliases_are_what_escapes(contents, surveyed, shares.declarations, found.runs)
   }
 
-  for run in found {
-    confirm(table, run.alias.first, run.alias.page)
-    confirm(table, run.alias.second, run.alias.page)
-  }
+  for run in found.runs { confirm_both(table, run.alias) }
+  if found.plain_alias is some(alias) { confirm_both(table, alias) }
+  found
+}
 
-  Audit {
-    mapping_count: mappings.size,
-    runs: found,
-    notes: notes.list(shares.declarations, mappings),
-  }
+fn confirm_both(table: Table, alias: Alias) {
+  confirm(table, alias.first, alias.page)
+  confirm(table, alias.second, alias.page)
 }
 
 // An address inside a block was worked out from the block's start, so ask about the address itself.
