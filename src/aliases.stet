@@ -46,7 +46,7 @@ pub spec fn is_forbidden(declarations: [Declaration], alias: Alias) -> Bool {
     and not is_shared(declarations, alias.first.domain, alias.second.domain, mode, alias.page)
 }
 
-spec fn is_real(declarations: [Declaration], mappings: [Mapping], alias: Alias) -> Bool {
+pub spec fn is_real(declarations: [Declaration], mappings: [Mapping], alias: Alias) -> Bool {
   is_forbidden(declarations, alias)
     and (any mapping in mappings { leads_to(mapping, alias.first, alias.page) })
     and (any mapping in mappings { leads_to(mapping, alias.second, alias.page) })

@@ -5,7 +5,6 @@ import ./aliases { Access, Alias, is_forbidden, is_isolated }
 import ./contents { Contents, translations_are_true, walker_is_true_to }
 import ./declarations { Declaration }
 import ./findings { Findings }
-import ./notes { are_notes_on }
 import ./pages { DevicePage, Domain, Mapping, Page, device_pages }
 import ./runs { Run, are_aliases_in, breaks_rule, is_listed }
 import ./shares { Shares }
@@ -23,6 +22,10 @@ spec fn was_translated(access: Access, page: Page) -> Bool {
       and target.page == page
       and target.rights == access.rights
   }
+}
+
+spec fn was_confirmed(alias: Alias) -> Bool {
+  was_translated(alias.first, alias.page) and was_translated(alias.second, alias.page)
 }
 
 spec fn is_true_access(contents: Contents, access: Access, page: Page) -> Bool {
@@ -72,9 +75,7 @@ pub fn verify(table: Table, shares: Shares) -> Verdict {
 
   // A reported alias is real.
   claim if succeeds and result is :aliased(alias) {
-    is_forbidden(shares.declarations, alias)
-      and was_translated(alias.first, alias.page)
-      and was_translated(alias.second, alias.page)
+    is_forbidden(shares.declarations, alias) and was_confirmed(alias)
   }
 
   // Mappings are held to this table's own physical space.
@@ -84,7 +85,7 @@ pub fn verify(table: Table, shares: Shares) -> Verdict {
 
   mappings = survey.mappings(table, Domain(table.domain_names().size), table.physical_pages())
   alias = aliases.find(mappings, shares) else return :isolated(mappings.size)
-  confirm_both(table, alias)
+  confirm(table, alias)
   :aliased(alias)
 }
 
@@ -152,22 +153,20 @@ pub fn audit(table: Table, shares: Shares, domain: Domain?) -> Findings {
 
   claim if succeeds {
     any survey.mappings returned found {
-      (if domain is none {
-        are_aliases_in(found, shares.declarations, result.runs)
-          and are_notes_on(shares.declarations, found, result.notes)
-      })
+      (if domain is none { result.is_all_of(found, shares.declarations) })
         and result.is_isolated() == is_isolated(shares.declarations, found)
         and (if result.is_isolated() { has_every_answer(found) })
     }
   }
 
+  claim if succeeds { result.domain == domain }
+
   // The walker confirmed both addresses of every alias.
   claim if succeeds {
-    every run in result.runs {
-      was_translated(run.alias.first, run.alias.page)
-        and was_translated(run.alias.second, run.alias.page)
-    }
+    every run in result.runs { was_confirmed(run.alias) }
   }
+
+  claim if succeeds and result.plain_alias is some(alias) { was_confirmed(alias) }
 
   // Mappings are held to this table's own physical space.
   claim before survey.mappings(_, _, top) {
@@ -195,23 +194,38 @@ pub fn audit(table: Table, shares: Shares, domain: Domain?) -> Findings {
     aliases_are_what_escapes(contents, surveyed, shares.declarations, found.runs)
   }
 
-  for run in found.runs { confirm_both(table, run.alias) }
-  if found.plain_alias is some(alias) { confirm_both(table, alias) }
+  prove every contents: Contents {
+    if are_mappings_of(contents, surveyed) and is_isolated(shares.declarations, surveyed) {
+      contents.is_isolated(shares.declarations)
+    }
+  }
+
+  for at, run in found.runs {
+    invariant every done in found.runs[..at] { was_confirmed(done.alias) }
+
+    confirm(table, run.alias)
+  }
+
+  if found.plain_alias is some(alias) { confirm(table, alias) }
   found
 }
 
-fn confirm_both(table: Table, alias: Alias) {
-  confirm(table, alias.first, alias.page)
-  confirm(table, alias.second, alias.page)
-}
-
 // An address inside a block was worked out from the block's start, so ask about the address itself.
-fn confirm(table: Table, access: Access, page: Page) {
-  claim if succeeds { was_translated(access, page) }
+fn confirm(table: Table, alias: Alias) {
+  claim if succeeds { was_confirmed(alias) }
   claim every contents: Contents {
-    if translations_are_true(contents) and is_true_access(contents, access, page) { succeeds }
+    if translations_are_true(contents)
+        and is_true_access(contents, alias.first, alias.page)
+        and is_true_access(contents, alias.second, alias.page) {
+      succeeds
+    }
   }
 
+  confirm_access(table, alias.first, alias.page)
+  confirm_access(table, alias.second, alias.page)
+}
+
+fn confirm_access(table: Table, access: Access, page: Page) {
   answer = table.translate(access.domain, access.device_page)
   if answer.target != (Target { page, rights: access.rights }) {
     fail WalkerFault { domain: access.domain, device_page: access.device_page }
