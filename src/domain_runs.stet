@@ -143,3 +143,121 @@ fn against(
 
   runs
 }
+
+// A domain's aliases among the mappings that overlap its own are its part of all the aliases.
+pub proof fn domain_gets_its_runs(
+  domain: Domain,
+  lines: [Declaration],
+  mappings: [Mapping],
+  all: [Run],
+  kept: [Mapping],
+  found: [Run],
+) {
+  require are_disjoint(mappings), has_all_overlapping(kept, domain, mappings)
+  require are_aliases_in(mappings, lines, all), are_aliases_with(domain, kept, lines, found)
+  claim found == all.filter(run => run.concerns(domain))
+
+  wanted = all.filter(run => run.concerns(domain))
+  prove every whole: Reach {
+    every partial: Reach {
+      if whole.is_of(mappings)
+          and (every run in all { is_longest_run(whole, lines, run) })
+          and partial.is_of(kept)
+          and are_runs_with(domain, partial, lines, found) {
+        found == wanted
+      }
+    }
+  } by {
+    overlapping_mappings_agree(domain, mappings, whole, kept, partial)
+    filter_has_runs_with(domain, lines, mappings, whole, all)
+    agreeing_reach_has_same_runs(domain, lines, whole, partial, found)
+    runs_with_are_unique(domain, lines, whole, found, wanted)
+  }
+}
+
+proof fn filter_has_runs_with(
+  domain: Domain,
+  lines: [Declaration],
+  mappings: [Mapping],
+  reach: Reach,
+  all: [Run],
+) {
+  require are_aliases_in(mappings, lines, all), reach.is_of(mappings)
+  require every run in all { is_longest_run(reach, lines, run) }
+  claim are_runs_with(domain, reach, lines, all.filter(run => run.concerns(domain)))
+
+  prove every a: Domain {
+    every b: Domain {
+      every page: Page {
+        if accesses_clash(reach, lines, a, b, page) { breaks_rule(mappings, lines, a, b, page) }
+      }
+    }
+  }
+
+  sorted_runs_ascend(all)
+}
+
+proof fn agreeing_reach_has_same_runs(
+  domain: Domain,
+  lines: [Declaration],
+  whole: Reach,
+  partial: Reach,
+  found: [Run],
+) {
+  require whole.agrees_with(partial, domain), are_runs_with(domain, partial, lines, found)
+  claim are_runs_with(domain, whole, lines, found)
+
+  prove every run in found {
+    every page: Int {
+      is_like(whole, lines, run.alias, page) == is_like(partial, lines, run.alias, page)
+    }
+  }
+}
+
+proof fn runs_with_are_unique(
+  domain: Domain,
+  lines: [Declaration],
+  reach: Reach,
+  a: [Run],
+  b: [Run],
+) {
+  require are_runs_with(domain, reach, lines, a), are_runs_with(domain, reach, lines, b)
+  claim a == b
+
+  prove every run in a { b.has(run) } by { has_each_longest_run(domain, lines, reach, b, run) }
+  prove every run in b { a.has(run) } by { has_each_longest_run(domain, lines, reach, a, run) }
+
+  sorted_runs_ascend(a)
+  sorted_runs_ascend(b)
+  same_members_sorted(a, b, (x, y) => place(x) < place(y))
+}
+
+proof fn has_each_longest_run(
+  domain: Domain,
+  lines: [Declaration],
+  reach: Reach,
+  runs: [Run],
+  run: Run,
+) {
+  require are_runs_with(domain, reach, lines, runs),
+    run.concerns(domain),
+    is_longest_run(reach, lines, run)
+  claim runs.has(run)
+
+  Alias { page, first, second } = run.alias
+  prove accesses_clash(reach, lines, first.domain, second.domain, page)
+  prove every other in runs {
+    if other.lists(first.domain, second.domain, page) { other == run }
+  } by {
+    prove every each: Int {
+      is_like(reach, lines, other.alias, each) == is_like(reach, lines, run.alias, each)
+    }
+
+    prove other.alias.page == page
+  }
+}
+
+proof fn sorted_runs_ascend(runs: [Run]) {
+  require are_sorted(runs), has_no_repeats(runs)
+  claim runs.strictly_sorted((x, y) => place(x) < place(y))
+}

@@ -3,7 +3,8 @@ import ./aliases { Alias, is_real }
 import ./declarations { Declaration }
 import ./notes { Note, are_notes_on }
 import ./page_sets { PageSet }
-import ./pages { Domain, Mapping }
+import ./pages { Domain, Mapping, are_disjoint }
+import ./reach { has_all_overlapping }
 import ./runs { Run, are_aliases_in }
 import ./shares { Shares }
 
@@ -25,12 +26,20 @@ pub spec fn Findings.is_all_of(self, mappings: [Mapping], lines: [Declaration]) 
     and @mapping_count == mappings.size
     and @plain_alias is none
     and are_aliases_in(mappings, lines, @runs)
+    and @runs.is_empty() == aliases.is_isolated(lines, mappings)
     and are_notes_on(lines, mappings, @notes)
+}
+
+// It has the verdict of --all, and just those of its runs that concern the domain, in its order.
+pub spec fn Findings.is_part_of(self, all: Findings) -> Bool {
+  @domain is some(own)
+    and @is_isolated() == all.is_isolated()
+    and @mapping_count == all.mapping_count
+    and @runs == all.runs.filter(run => run.concerns(own))
 }
 
 pub fn Findings.of_all(mappings: [Mapping], shares: Shares) -> Findings {
   claim result.is_all_of(mappings, shares.declarations)
-  claim result.is_isolated() == aliases.is_isolated(shares.declarations, mappings)
 
   Findings {
     domain: none,
@@ -51,6 +60,11 @@ pub fn Findings.of_domain(
   claim result.is_isolated() == aliases.is_isolated(shares.declarations, old mappings)
   claim every run in result.runs { is_real(shares.declarations, old mappings, run.alias) }
   claim if result.plain_alias is some(alias) { is_real(shares.declarations, old mappings, alias) }
+  claim every all: Findings {
+    if are_disjoint(old mappings) and all.is_all_of(old mappings, shares.declarations) {
+      result.is_part_of(all)
+    }
+  }
 
   mapping_count = mappings.size
   plain_alias = aliases.find(mappings, shares)
@@ -60,11 +74,21 @@ pub fn Findings.of_domain(
   found = runs.find_with(domain, mappings, shares)
   prove if found.first() is some(run) { is_real(shares.declarations, old mappings, run.alias) }
 
+  prove every all: Findings {
+    if are_disjoint(old mappings) and all.is_all_of(old mappings, shares.declarations) {
+      found == all.runs.filter(run => run.concerns(domain))
+    }
+  } by {
+    runs.domain_gets_its_runs(domain, shares.declarations, old mappings, all.runs, mappings, found)
+  }
+
   Findings { domain, mapping_count, plain_alias, runs: found, notes: notes.list(lines, mappings) }
 }
 
 // A domain's aliases and notes only depend on who reaches the pages that it does.
 fn keep_overlapping(domain: Domain, edit mappings: List<Mapping>) {
+  claim has_all_overlapping(mappings, domain, old mappings)
+
   own = mappings.filter(mapping => mapping.domain == domain)
   reached = PageSet.of(own.map(mapping => mapping.pages))
   mappings.retain(mapping => reached.meets(mapping.pages))

@@ -37,3 +37,15 @@ pub type Rights = read_only | write_only | read_write
 // `device_page`, and lead to the physical ones in order.
 pub data Mapping { domain: Domain, device_page: DevicePage, pages: PageRange, rights: Rights }
   where device_page + (pages.end - pages.first) <= device_pages
+
+// No two mappings have the same device page of the same domain.
+pub spec fn are_disjoint(mappings: [Mapping]) -> Bool {
+  every a in mappings {
+    every b in mappings {
+      a == b
+        or a.domain != b.domain
+        or a.device_page + (a.pages.end - a.pages.first) <= b.device_page
+        or b.device_page + (b.pages.end - b.pages.first) <= a.device_page
+    }
+  }
+}

@@ -2,7 +2,7 @@
 // Nothing else reads the image, so the verifier can't understand it differently from the boot
 // loader.
 import ./contents { Contents, translations_are_true }
-import ./pages { DevicePage, Domain, Mapping, Page, PageRange, device_pages }
+import ./pages { DevicePage, Domain, Mapping, Page, PageRange, are_disjoint, device_pages }
 import ./walker { Table, Target, Translation }
 
 // The walker gave an answer that no table can have, so it has a bug.
@@ -61,6 +61,7 @@ pub fn mappings(table: Table, domain_count: Domain, top: Page) -> List<Mapping> 
   }
 
   claim if succeeds { has_every_answer(result) }
+  claim if succeeds { are_disjoint(result) }
 
   // Every answer moves the walk on, so it can't go on asking forever.
   claim Table.translate.calls.size <= domain_count * device_pages
@@ -88,8 +89,16 @@ pub fn mappings(table: Table, domain_count: Domain, top: Page) -> List<Mapping> 
 
   var found = List<Mapping>()
   for domain in 0..domain_count {
+    invariant are_disjoint(found) and every mapping in found { mapping.domain < domain }
+
     var device_page = 0
     while device_page < device_pages {
+      invariant are_disjoint(found) and every mapping in found {
+        mapping.domain < domain
+          or (mapping.domain == domain
+            and mapping.device_page + (mapping.pages.end - mapping.pages.first) <= device_page)
+      }
+
       answer = table.translate(domain, device_page)
       fault = WalkerFault { domain, device_page }
       if answer.page_count > device_pages - device_page { fail fault }

@@ -159,7 +159,15 @@ pub fn audit(table: Table, shares: Shares, domain: Domain?) -> Findings {
     }
   }
 
+  // With a domain, it's just that domain's part of the report on the same mappings without one.
   claim if succeeds { result.domain == domain }
+  claim if succeeds and domain is not none {
+    any survey.mappings returned found {
+      every all: Findings {
+        if all.is_all_of(found, shares.declarations) { result.is_part_of(all) }
+      }
+    }
+  }
 
   // The walker confirmed both addresses of every alias.
   claim if succeeds {
