@@ -150,15 +150,16 @@ The rest holds whatever the walker answers, taking its word for what each domain
 - Dropping the pages of those runs, or all the unused pages, and narrowing the modes as the notes
   say, never makes a pass fail.
 - `--domain` prints just those aliases and notes of `--all` that concern the named domain, in the
-  same words and order, and then the last line. That starts with `isolated:`, and the exit code is
-  0, only if the whole table passes.
+  same words and order, though it never works out the others. Then comes the last line. That starts
+  with `isolated:`, and the exit code is 0, just when the whole table passes.
 - A name for `--domain` that isn't among the walker's is refused with exit code 2, before any of a
   report is written.
 - Putting an alias's length, a note or the last line's counts into words is only tested.
 
 ## What's checked on every run
 - Before an alias is reported, the walker translates both of its addresses again, and has to give
-  that page and those rights. It's proved that no report skips this.
+  that page and those rights. So it does for the alias that fails the table under `--domain`, even
+  if that isn't printed. It's proved that no report skips this.
 - As it walks a domain, the verifier rejects an answer that runs past the end of the device's
   addresses or of the physical space.
 

@@ -29,6 +29,10 @@ pub data Declaration {
   mode: Mode,
 }
 
+pub fn Declaration.concerns(self, domain: Domain) -> Bool {
+  @domain == domain or @partner == domain
+}
+
 pub table Problem | message: LogLine {
   bare_return     | "a carriage return has to be directly followed by a line feed"
   bad_shape       | "expected DOMAIN PARTNER ADDRESS PAGES MODE"
@@ -78,13 +82,20 @@ spec fn spells_range(address: [u8], count: [u8], range: PageRange) -> Bool {
     and page_count == range.end - range.first
 }
 
-// The declarations are those of the lines. None is made up, changed or left out, and each has its
-// line's number.
+pub spec fn are_in_line_order(declarations: [Declaration]) -> Bool {
+  every j in 0..declarations.size {
+    every i in 0..j { declarations[i].line_number < declarations[j].line_number }
+  }
+}
+
+// The declarations are those of the lines, in order. None is made up, changed, repeated or left
+// out, and each has its line's number.
 pub spec fn are_declarations_of(lines: [Str], names: [Text], declarations: [Declaration]) -> Bool {
   (every declaration in declarations {
     1 <= declaration.line_number <= lines.size
       and states(lines[declaration.line_number - 1], names, declaration)
   })
+    and are_in_line_order(declarations)
     and every at in 0..lines.size {
       is_empty_line(lines[at])
         or any declaration in declarations { declaration.line_number == at + 1 }

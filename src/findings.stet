@@ -1,6 +1,6 @@
 // Works out the report of --all, or just the part of it that concerns one domain.
 import ./aliases { Alias, is_real }
-import ./declarations { Declaration }
+import ./declarations { Declaration, are_in_line_order }
 import ./notes { Note, are_notes_on }
 import ./page_sets { PageSet }
 import ./pages { Domain, Mapping, are_disjoint }
@@ -28,14 +28,17 @@ pub spec fn Findings.is_all_of(self, mappings: [Mapping], lines: [Declaration]) 
     and are_aliases_in(mappings, lines, @runs)
     and @runs.is_empty() == aliases.is_isolated(lines, mappings)
     and are_notes_on(lines, mappings, @notes)
+    and notes.are_sorted(@notes)
 }
 
-// It has the verdict of --all, and just those of its runs that concern the domain, in its order.
+// It has the verdict of --all, and just those of its runs and notes that concern the domain, in its
+// order.
 pub spec fn Findings.is_part_of(self, all: Findings) -> Bool {
   @domain is some(own)
     and @is_isolated() == all.is_isolated()
     and @mapping_count == all.mapping_count
     and @runs == all.runs.filter(run => run.concerns(own))
+    and @notes == all.notes.filter(note => note.line.domain == own or note.line.partner == own)
 }
 
 pub fn Findings.of_all(mappings: [Mapping], shares: Shares) -> Findings {
@@ -61,7 +64,9 @@ pub fn Findings.of_domain(
   claim every run in result.runs { is_real(shares.declarations, old mappings, run.alias) }
   claim if result.plain_alias is some(alias) { is_real(shares.declarations, old mappings, alias) }
   claim every all: Findings {
-    if are_disjoint(old mappings) and all.is_all_of(old mappings, shares.declarations) {
+    if are_disjoint(old mappings)
+        and are_in_line_order(shares.declarations)
+        and all.is_all_of(old mappings, shares.declarations) {
       result.is_part_of(all)
     }
   }
@@ -70,19 +75,32 @@ pub fn Findings.of_domain(
   plain_alias = aliases.find(mappings, shares)
 
   keep_overlapping(domain, edit mappings)
-  lines = shares.declarations.filter(line => line.domain == domain or line.partner == domain)
+  lines = shares.declarations.filter(line => line.concerns(domain))
   found = runs.find_with(domain, mappings, shares)
+  noted = notes.list(lines, mappings)
+
   prove if found.first() is some(run) { is_real(shares.declarations, old mappings, run.alias) }
 
   prove every all: Findings {
-    if are_disjoint(old mappings) and all.is_all_of(old mappings, shares.declarations) {
+    if are_disjoint(old mappings)
+        and are_in_line_order(shares.declarations)
+        and all.is_all_of(old mappings, shares.declarations) {
       found == all.runs.filter(run => run.concerns(domain))
+        and noted == all.notes.filter(note => note.line.concerns(domain))
     }
   } by {
     runs.domain_gets_its_runs(domain, shares.declarations, old mappings, all.runs, mappings, found)
+    notes.domain_gets_its_notes(
+      domain,
+      shares.declarations,
+      old mappings,
+      all.notes,
+      mappings,
+      noted,
+    )
   }
 
-  Findings { domain, mapping_count, plain_alias, runs: found, notes: notes.list(lines, mappings) }
+  Findings { domain, mapping_count, plain_alias, runs: found, notes: noted }
 }
 
 // A domain's aliases and notes only depend on who reaches the pages that it does.

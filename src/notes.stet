@@ -1,8 +1,11 @@
 // Finds the lines of the shares that allow more than the table needs.
+part domain_notes
+
 import ./aliases { is_isolated, reaches, writes }
-import ./declarations { Declaration, Mode, mode_allowing }
+import ./declarations { Declaration, Mode, are_in_line_order, mode_allowing }
 import ./page_sets { CountedSet, PageSet, any_has, are_apart }
 import ./pages { Domain, Mapping, Page, PageRange }
+import ./reach { has_all_overlapping }
 import ./shares
 
 const max_listed_runs = 8
@@ -79,10 +82,27 @@ spec fn is_right(note: Note, mappings: [Mapping]) -> Bool {
     and (note.narrower is none or note.narrower == needed_mode(mappings, line))
 }
 
-// Each note is right about one of the lines, and no line that needs a note is without one.
+// Each note is right about a line that needs one, and no such line is without one.
 pub spec fn are_notes_on(declarations: [Declaration], mappings: [Mapping], notes: [Note]) -> Bool {
-  (every note in notes { declarations.has(note.line) and is_right(note, mappings) })
+  (every note in notes { is_note_on(note, declarations, mappings) })
+    and (if are_in_line_order(declarations) { has_one_per_line(notes) })
     and every line in declarations { is_dealt_with(line, mappings, notes) }
+}
+
+spec fn is_note_on(note: Note, declarations: [Declaration], mappings: [Mapping]) -> Bool {
+  declarations.has(note.line)
+    and is_right(note, mappings)
+    and (note.unused is not none or note.narrower is not none)
+}
+
+spec fn has_one_per_line(notes: [Note]) -> Bool {
+  every i, a in notes {
+    every j, b in notes { i == j or a.line.line_number != b.line.line_number }
+  }
+}
+
+pub spec fn are_sorted(notes: [Note]) -> Bool {
+  every at in 1..notes.size { notes[at - 1].line.line_number <= notes[at].line.line_number }
 }
 
 spec fn is_dealt_with(line: Declaration, mappings: [Mapping], notes: [Note]) -> Bool {
@@ -116,9 +136,7 @@ spec fn is_usage_for(usage: Usage, mappings: [Mapping], line: Declaration) -> Bo
 // Has a note for each line that needs one, in the order of the lines.
 pub fn list(declarations: [Declaration], mappings: [Mapping]) -> List<Note> {
   claim are_notes_on(declarations, mappings, result)
-  claim every at in 1..result.size {
-    result[at - 1].line.line_number <= result[at].line.line_number
-  }
+  claim are_sorted(result)
 
   footprints = footprints_of(mappings)
   nothing = footprint_of([])
@@ -127,7 +145,12 @@ pub fn list(declarations: [Declaration], mappings: [Mapping]) -> List<Note> {
 
   // A pair at a time, since the usage of all pairs at once can be far larger than the table.
   for (domain, partner), lines in groups {
-    invariant every note in notes { declarations.has(note.line) and is_right(note, mappings) }
+    invariant every note in notes {
+      is_note_on(note, declarations, mappings)
+        and not _rest.has((note.line.domain, note.line.partner))
+    }
+
+    invariant if are_in_line_order(declarations) { has_one_per_line(notes) }
     invariant every line in declarations {
       _rest.has((line.domain, line.partner)) or is_dealt_with(line, mappings, notes)
     }
