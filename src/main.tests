@@ -227,6 +227,41 @@ test "shares with a bare carriage return are refused" with scenarios {
   })
 }
 
+fn hidden_break(line_number: Int, name: Str) -> CommandResult {
+  refused("shares: line {line_number}: {name} isn't allowed, since some editors end a line there")
+}
+
+test "shares in which a comment hides a declaration are refused" with scenarios {
+  (character, name) = each(
+    ("\u{b}", "U+000B"),
+    ("\u{c}", "U+000C"),
+    ("\u{85}", "U+0085"),
+    ("\u{2028}", "U+2028"),
+    ("\u{2029}", "U+2029"),
+  )
+
+  shares = "# rings\n" + one_way.replace_first("\n", "  # the mailbox ring{character}")
+  with_files(ring(), shares, () => {
+    expect run_command("{each("", "--all ", "--domain dsp ")}image shares") == hidden_break(2, name)
+  })
+}
+
+test "the first hidden line break is reported, ahead of a mistake in a line" with scenarios {
+  (shares, expected) = each(
+    (one_way.replace("1 inbound", "one inbound") + "\u{c}\n# a\rb\n", hidden_break(3, "U+000C")),
+    (one_way.replace("\n", "\r\n") + "# the end\u{85}\n# \u{b}\n", hidden_break(3, "U+0085")),
+  )
+
+  with_files(ring(), shares, () => { expect run_command("image shares") == expected })
+}
+
+test "a comment may have other characters that aren't ASCII" with scenarios {
+  with_files(ring(), one_way.replace_first("\n", "  # 50\u{a0}µs\t… Å\r\n"), () => {
+    expect run_command("image shares")
+      == CommandResult { stdout: "isolated: no page escapes its owner (2 domains, 2 mappings)\n" }
+  })
+}
+
 test "shares with CR LF are accepted" with scenarios {
   with_files(ring(), "# the mailbox\r\n" + one_way.replace("\n", "\r\n"), () => {
     expect run_command("image shares")
