@@ -123,6 +123,13 @@ pub fn parse(text: Str, names: [Text], top: Page) -> List<Declaration> {
     every at in 0..text.size { not is_bare_return(text, at) }
   }
 
+  // Nor is there any other character at which Unicode ends a line, apart from the line feed.
+  claim if succeeds {
+    every character in ["\u{b}", "\u{c}", "\u{85}", "\u{2028}", "\u{2029}"] {
+      not text.contains(character)
+    }
+  }
+
   // It only refuses a text that has a bare carriage return or a bad line, and it names that line.
   claim if fails BadLine { line_number, problem } {
     if problem is :bare_return {

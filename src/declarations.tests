@@ -74,12 +74,17 @@ test "a declaration that's written out reads back" (first: u16, extra: u16, mode
     == [Declaration { line_number: 1, domain: 2, partner: 1, pages: range, mode }]
 }
 
-table Ending | text: Str | is_allowed: Bool {
-  lf         | "\n"      | true
-  cr_lf      | "\r\n"    | true
-  cr         | "\r"      | false
-  cr_cr_lf   | "\r\r\n"  | false
-  cr_space   | "\r \n"   | false
+table Ending          | text: Str  | is_allowed: Bool {
+  lf                  | "\n"       | true
+  cr_lf               | "\r\n"     | true
+  cr                  | "\r"       | false
+  cr_cr_lf            | "\r\r\n"   | false
+  cr_space            | "\r \n"    | false
+  vertical_tab        | "\u{b}"    | false
+  form_feed           | "\u{c}"    | false
+  next_line           | "\u{85}"   | false
+  line_separator      | "\u{2028}" | false
+  paragraph_separator | "\u{2029}" | false
 }
 
 // A line as the file's author sees it.
@@ -105,5 +110,28 @@ test "a bare carriage return is refused anywhere, ahead of any other mistake" {
   expect parse("{each("", "camera dsp")}\r\n\n{line}", names, top) fails BadLine {
     line_number: 3,
     problem: :bare_return,
+  }
+}
+
+fn expect_only_line_breaks_refused(character: Char) {
+  if character is '\n' | '\r' { return }
+
+  comment = "# a{character}b\n"
+  if Int(character) is 0xb | 0xc | 0x85 | 0x2028 | 0x2029 {
+    expect parse("camera dsp\n{comment}", names, top) fails BadLine { line_number: 2, .. }
+    expect problem_in(comment) is some(problem)
+      and "{problem.message}".starts_with("U+{Int(character).hex(4).upper_ascii()} ")
+  } else {
+    expect parse(comment, names, top).is_empty()
+  }
+}
+
+test "a comment may have any character but a line break, which is named" (character: Char) {
+  expect_only_line_breaks_refused(character)
+}
+
+test "no character is taken for a line break because some of its bytes are one's" {
+  for code in 0..0x3100 {
+    expect_only_line_breaks_refused(Char.of(u32(code)) else panic("it's below the surrogates"))
   }
 }
