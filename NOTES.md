@@ -27,6 +27,7 @@
     `escaping: 0 pages, in 0 aliases with NAME`.
 15. `--domain` takes about the time and memory of the plain check, plus what that domain's own
     aliases and notes need.
+16. Shares that hold U+000B, U+000C, U+0085, U+2028 or U+2029 are always refused.
 
 ## Other rules
 - Sharing is between pairs. If three domains reach a page, each of the three pairs has to declare it.
@@ -38,8 +39,9 @@
   make `read-write`, and `read-only` takes nothing away. A counterexample names the mode that they
   add up to.
 - A declaration that no mapping uses doesn't change the verdict. `--all` notes it as unused.
-- A bare carriage return is reported ahead of any mistake in a line of the shares, with its line
-  counted by line feeds. Shares that aren't UTF-8 are refused for that first.
+- The first bare carriage return or character of rule 16 is reported ahead of any mistake in a line
+  of the shares, with its line counted by line feeds. Shares that aren't UTF-8 are refused for that
+  first.
 - Without `--all`, one alias is reported, and it's the same one on every run. It needn't be the
   first that `--all` lists, or have the same device addresses.
 - With `--all`, an access that goes from "writes" to "reads and writes" ends an alias, as any other

@@ -79,7 +79,9 @@ for the boot loader to use too.
 
 **The shares** have a line for each side of each agreement, and `#` starts a comment. The address is
 physical, and is that of the first page. Lines end in LF or CR LF. A carriage return that no line
-feed directly follows is refused, even in a comment.
+feed directly follows is refused, even in a comment. So are the other characters at which an editor
+may end a line: a vertical tab, a form feed, U+0085, U+2028 and U+2029. The message names them by
+number, as in `U+000C`.
 
     # domain  partner  address     pages  mode
     camera    dsp      0x80003000  2      read-write
@@ -121,7 +123,8 @@ The rest holds whatever the walker answers, taking its word for what each domain
 - The walker is given the image file. The check is given just the declarations of the shares file,
   each with its line's number, domain, partner, pages and mode.
 - Shares that can be read as UTF-8 are refused just when a line is malformed, names an unknown
-  domain or the same one twice, runs past the top, or has a bare carriage return.
+  domain or the same one twice, runs past the top, or has a bare carriage return or one of those
+  five characters. The refusal is for the first such character, if there is one, and has its line.
 - No mapping or declaration that's accepted runs past the top of the physical space.
 
 **The verdict**
