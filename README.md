@@ -60,7 +60,11 @@ alias, though network is in none. Only a table with no alias at all ends with `i
 It exits with 0 if the table is isolated, 1 for an alias, and 2 if an input is refused. It exits
 with 3 if the walker gives an impossible answer or lacks the memory to load the image, or if the
 verdict can't be written. Stet's runtime adds 2 if it can't start, as when main.foreign is missing,
-101 if the walker crashes, and 102 if the command's own memory runs out.
+and 102 if the command's own memory runs out. The runtime exits with 101 if:
+- The walker crashes.
+- The limit on file size is too low. After bash's `ulimit -f 512`, even the example fails, with a
+  message that wrongly blames "too many open files". `ulimit -f 1024`, which is 1 MiB, is enough.
+- It's asked for help, and the help can't be written, as to a full disk or a closed output.
 
 `-h` or `--help` by itself prints the help, and exits with 0. With any other argument it's refused,
 so when files are named, 0 means that the table was checked and is isolated.
@@ -179,6 +183,7 @@ The rest holds whatever the walker answers, taking its word for what each domain
     its allocations in turn.
   - test/glue_sanitizers.sh does the same for src/walker.c, which connects it to Stet, on two images
     and on cut and damaged copies of them. A stand-in makes the calls that Stet would.
+- That a low limit on file size, or help that can't be written, gives 101 (test/exit_101.sh).
 - The wording of a refusal, and the counts that are printed with a pass.
 - With `--all`: the length and last byte that are printed for an alias, the wording and order of the
   notes, the last line after its first word, and that blocks give the same report as single pages.
@@ -191,4 +196,4 @@ The rest holds whatever the walker answers, taking its word for what each domain
   other domains' aliases or notes (test/one_domain.sh). Its memory was measured by hand.
 
 `stet prove --thorough` checks the proofs, and `stet test --thorough --scripts` runs the tests. The
-scripts need python3, `stet` on the PATH, and a `cc` that has both sanitizers.
+scripts need bash, python3, `stet` on the PATH, and a `cc` that has both sanitizers.
