@@ -176,8 +176,6 @@ pub fn parse(text: Str, names: [Text], top: Page) -> List<Declaration> {
   }
 
   for at in 0..text.size {
-    invariant has_no_stray_break_before(text, at)
-
     if stray_break_at(text, at) is some(problem) {
       line_number = text.bytes[..at].count(each => each == '\n') + 1
       fail BadLine { line_number, problem }

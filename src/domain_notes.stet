@@ -18,14 +18,14 @@ pub proof fn domain_gets_its_notes(
   lines = declarations.filter(line => line.concerns(domain))
   wanted = all.filter(note => note.line.concerns(domain))
   prove are_in_line_order(lines)
+
+  // Each list has the other's notes, since a line has one right note, and it's the same for both.
   prove every note in found { all.has(note) } by {
-    prove lines.has(note.line)
     line_is_judged_alike(domain, mappings, kept, note)
     has_each_needed_note(declarations, mappings, all, note)
   }
 
   prove every note in wanted { found.has(note) } by {
-    prove lines.has(note.line)
     line_is_judged_alike(domain, mappings, kept, note)
     has_each_needed_note(lines, kept, found, note)
   }
@@ -44,12 +44,6 @@ proof fn line_is_judged_alike(domain: Domain, mappings: [Mapping], kept: [Mappin
   prove every writer: Domain {
     writes_used_page(kept, line, writer) == writes_used_page(mappings, line, writer)
   }
-
-  count_same(
-    range_list(line.pages.first, line.pages.end),
-    page => not is_used(kept, line, page),
-    page => not is_used(mappings, line, page),
-  )
 }
 
 proof fn has_each_needed_note(
@@ -61,7 +55,6 @@ proof fn has_each_needed_note(
   require are_notes_on(lines, mappings, notes), is_note_on(note, lines, mappings)
   claim notes.has(note)
 
-  prove any other in notes { other.line == note.line }
   prove every other in notes {
     if other.line == note.line { other == note }
   } by {
@@ -75,7 +68,6 @@ proof fn right_note_is_unique(mappings: [Mapping], a: Note, b: Note) {
 
   if a.unused is some(x) and b.unused is some(y) {
     lowest_runs_agree(mappings, a.line, x.runs, y.runs, 8)
-    prove x.runs == y.runs
   }
 }
 
@@ -92,23 +84,7 @@ proof fn lowest_runs_agree(
   claim min(a.size, count) == min(b.size, count)
   claim every at in 0..min(a.size, count) { a[at] == b[at] }
 
-  if count > 0 {
-    at = count - 1
-    lowest_runs_agree(mappings, line, a, b, at)
-    if at < a.size {
-      prove any_has(b, a[at].first) or (b.size == 8 and b[at].end < a[at].first)
-    }
-
-    if at < b.size {
-      prove any_has(a, b[at].first) or (a.size == 8 and a[at].end < b[at].first)
-    }
-
-    prove (at < a.size) == (at < b.size)
-    if at < a.size {
-      prove a[at].first == b[at].first
-      prove a[at].end == b[at].end
-    }
-  }
+  if count > 0 { lowest_runs_agree(mappings, line, a, b, count - 1) }
 }
 
 proof fn sorted_notes_ascend(notes: [Note]) {

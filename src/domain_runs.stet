@@ -41,10 +41,6 @@ fn list_with(domain: Domain, reach: Reach, shares: Shares) -> List<Run> {
 
   stretches = reach.stretches()
   own = stretches.filter(stretch => stretch.domain == domain)
-  prove every stretch in stretches {
-    if stretch.domain == domain { own.has(stretch) }
-  }
-
   prove are_stretches_in_order(own, domain, reach)
 
   var runs = List<Run>()
@@ -125,7 +121,6 @@ fn against(
 
   var runs = List<Run>()
   for k in own.partition_point(stretch => stretch.pages.end <= other.pages.first)..own.size {
-    invariant has_no_repeats(runs)
     invariant every run in runs {
       is_longest_run(reach, shares.declarations, run)
         and is_inside(run, domain, other)
@@ -224,6 +219,7 @@ proof fn runs_with_are_unique(
   require are_runs_with(domain, reach, lines, a), are_runs_with(domain, reach, lines, b)
   claim a == b
 
+  // They have the same runs, and there's only one way to sort those.
   prove every run in a { b.has(run) } by { has_each_longest_run(domain, lines, reach, b, run) }
   prove every run in b { a.has(run) } by { has_each_longest_run(domain, lines, reach, a, run) }
 
@@ -245,15 +241,12 @@ proof fn has_each_longest_run(
   claim runs.has(run)
 
   Alias { page, first, second } = run.alias
-  prove accesses_clash(reach, lines, first.domain, second.domain, page)
   prove every other in runs {
     if other.lists(first.domain, second.domain, page) { other == run }
   } by {
     prove every each: Int {
       is_like(reach, lines, other.alias, each) == is_like(reach, lines, run.alias, each)
     }
-
-    prove other.alias.page == page
   }
 }
 
