@@ -72,10 +72,10 @@ so when files are named, 0 means that the table was checked and is isolated.
 A million mappings take 3 to 6 seconds and 100 MB, and a 1 GiB block costs no more than a page. An
 entry counts once for each domain that uses its table. Loading takes memory for a few copies of the
 image, and it's slower if hundreds of domains all share the same pages. With `--all`, a million
-mappings take 4 seconds and 130 MB, or up to 11 seconds and 290 MB with a million aliases or lines
+mappings take 4 seconds and 130 MB, or up to 11 seconds and 450 MB with a million aliases or lines
 of shares. It's slower if thousands of pairs of domains declare ranges where their pages alternate.
-`--domain` takes the time and memory of the plain check, plus what that domain's own aliases and
-notes need. It doesn't work out the other domains'.
+`--domain` takes about the time and memory of the plain check, plus what that domain's own aliases
+and notes need. It doesn't work out the other domains'.
 
 **The image** has a three-level tree for each domain, with 4 KiB pages and blocks of 2 MiB or 1 GiB.
 walker/remap.h gives its format. That file and walker/remap.c are the whole walker, in standard C,
@@ -152,13 +152,13 @@ The rest holds whatever the walker answers, taking its word for what each domain
 - It prints a counterexample for the first page of every alias, in that order.
 - It works out a note for just those lines of the shares that have unused pages or are too wide,
   with the right count and mode.
-- A note's runs are the line's lowest longest runs of unused pages, in order. It has them all if
-  there are eight or fewer, and otherwise eight.
+- Each of a note's runs is a longest stretch of its line's unused pages, and they're in order. It
+  has them all if there are eight or fewer, and otherwise the lowest eight.
 - Dropping the pages of those runs, or all the unused pages, and narrowing the modes as the notes
   say, never makes a pass fail.
 - `--domain` prints just those aliases and notes of `--all` that concern the named domain, in the
-  same words and order, though it never works out the others. Then comes the last line. That starts
-  with `isolated:`, and the exit code is 0, just when the whole table passes.
+  same words and order, and then the last line. That starts with `isolated:`, and the exit code is
+  0, just when the whole table passes.
 - A name for `--domain` that isn't among the walker's is refused with exit code 2, before any of a
   report is written.
 - Putting an alias's length, a note or the last line's counts into words is only tested.
