@@ -75,7 +75,7 @@ pub fn find(mappings: [Mapping], shares: Shares) -> Alias? {
     for k, earlier in open {
       invariant every kept in open[..k] { is_allowed(shares.declarations, kept, mapping) }
 
-      if between(earlier, mapping, shares) is some(alias) { return alias }
+      if first_between(earlier, mapping, shares) is some(alias) { return alias }
     }
 
     // A closed mapping can't clash with this one either: it has ended, or an open one covers it.
@@ -108,7 +108,7 @@ fn advance(edit open: List<Mapping>, next: Mapping) {
 }
 
 // Returns the first page at which these two mappings break the rule.
-fn between(a: Mapping, b: Mapping, shares: Shares) -> Alias? {
+fn first_between(a: Mapping, b: Mapping, shares: Shares) -> Alias? {
   claim (result is none) == is_allowed(shares.declarations, a, b)
   claim if result is some(alias) {
     is_forbidden(shares.declarations, alias)

@@ -56,7 +56,9 @@ fn list_with(domain: Domain, reach: Reach, shares: Shares) -> List<Run> {
 
     invariant every i, done in stretches {
       every mine in own {
-        if i < at and done.domain != domain { is_dealt_with(mine, done, shares.declarations, runs) }
+        if i < at and done.domain != domain {
+          are_shared_or_listed(mine, done, shares.declarations, runs)
+        }
       }
     }
 
@@ -116,7 +118,10 @@ fn against(
     is_longest_run(reach, shares.declarations, run) and is_inside(run, domain, other)
   }
 
-  claim every mine in own { is_dealt_with(mine, other, shares.declarations, result) }
+  claim every mine in own {
+    are_shared_or_listed(mine, other, shares.declarations, result)
+  }
+
   claim has_no_repeats(result)
 
   var runs = List<Run>()
@@ -128,7 +133,9 @@ fn against(
         and run.end <= own[k - 1].pages.end
     }
 
-    invariant every i in 0..k { is_dealt_with(own[i], other, shares.declarations, runs) }
+    invariant every i in 0..k {
+      are_shared_or_listed(own[i], other, shares.declarations, runs)
+    }
 
     mine = own[k]
     if mine.pages.first >= other.pages.end { break }

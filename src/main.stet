@@ -76,28 +76,28 @@ fn blame_output(e: io.Error) -> Failure { :no_verdict("the verdict couldn't be w
 
 // The list can be far larger than the table, so it's written a batch at a time. `io.with_stdout`
 // would do that too, but it exits with 141 on a closed pipe.
-fn print_findings(found: Findings, names: [Text], shared: Shares) {
+fn print_findings(found: Findings, names: [Text], shares: Shares) {
   claim if succeeds {
-    io.printed() is some(words) and report.shows(words, found, names, shared)
+    io.printed() is some(words) and report.shows(words, found, names, shares)
   }
 
   for batch in found.runs.chunks(1000) {
     invariant io.printed() is some(words)
-      and words + report.listing(_rest.remaining().flat_map(each => each), names, shared)
-        == report.listing(found.runs, names, shared)
+      and words + report.listing(_rest.remaining().flat_map(each => each), names, shares)
+        == report.listing(found.runs, names, shares)
 
-    io.write_stdout(report.runs_text(batch, names, shared))
+    io.write_stdout(report.runs_text(batch, names, shares))
   }
 
   for batch in found.notes.chunks(1000) {
     invariant io.printed() is some(words)
       and words + report.notes_listing(_rest.remaining().flat_map(each => each))
-        == report.listing(found.runs, names, shared) + report.notes_listing(found.notes)
+        == report.listing(found.runs, names, shares) + report.notes_listing(found.notes)
 
     io.write_stdout(report.notes_text(batch))
   }
 
-  io.write_stdout(report.last_line(found, names, shared))
+  io.write_stdout(report.last_line(found, names, shares))
 }
 
 spec fn has_passed() -> Bool {
@@ -109,33 +109,33 @@ spec fn has_found_alias() -> Bool {
     or any verifier.audit returned found { not found.is_isolated() }
 }
 
-spec fn were_read_from(file: cli.File, shared: Shares) -> Bool {
+spec fn were_read_from(file: cli.File, shares: Shares) -> Bool {
   any io.read_text(path, _) returned text {
     path == file.path()
       and any Table.domain_names returned names {
-        are_declarations_of(text.lines(), names, shared.declarations)
+        are_declarations_of(text.lines(), names, shares.declarations)
       }
   }
 }
 
-fn run(options: Options) -> u8 {
+fn check_files(options: Options) -> u8 {
   // A firmware build goes by the exit code, which is 0 just when the verifier passed the table.
   claim if succeeds { (result == 0) == has_passed() }
 
   // What's printed is the verifier's one verdict, with the table's names for the domains.
   claim verifier.verify.calls.size + verifier.audit.calls.size <= 1
   claim if succeeds and not options.all and options.domain is none {
-    io.printed() is some(words) and any verifier.verify(_, shared) returned verdict {
+    io.printed() is some(words) and any verifier.verify(_, shares) returned verdict {
       any Table.domain_names returned names {
-        report.tells(words, verdict, names, shared.declarations)
+        report.tells(words, verdict, names, shares.declarations)
       }
     }
   }
 
   claim if succeeds and (options.all or options.domain is not none) {
-    io.printed() is some(words) and any verifier.audit(_, shared, _) returned found {
+    io.printed() is some(words) and any verifier.audit(_, shares, _) returned found {
       any Table.domain_names returned names {
-        is_chosen(found.domain, options, names) and report.shows(words, found, names, shared)
+        is_chosen(found.domain, options, names) and report.shows(words, found, names, shares)
       }
     }
   }
@@ -147,8 +147,8 @@ fn run(options: Options) -> u8 {
   }
 
   // The check is given the declarations of the shares file, about that table's domains.
-  claim before verifier.verify(_, shared) { were_read_from(options.shares, shared) }
-  claim before verifier.audit(_, shared, _) { were_read_from(options.shares, shared) }
+  claim before verifier.verify(_, shares) { were_read_from(options.shares, shares) }
+  claim before verifier.audit(_, shares, _) { were_read_from(options.shares, shares) }
 
   // The shares can only be refused for what that file says about those domains.
   claim before declarations.parse(text, names, _) {
@@ -164,16 +164,16 @@ fn run(options: Options) -> u8 {
 
   table = load_table(options.image)
   names = table.domain_names()
-  shared = load_shares(options.shares, names, table.physical_pages())
+  shares = load_shares(options.shares, names, table.physical_pages())
   domain = chosen_domain(options, names)
   if options.all or domain is not none {
-    found = verifier.audit(table, shared, domain) catch e { fail blame_walker(e, names) }
-    print_findings(found, names, shared) catch e { fail blame_output(e) }
+    found = verifier.audit(table, shares, domain) catch e { fail blame_walker(e, names) }
+    print_findings(found, names, shares) catch e { fail blame_output(e) }
     return if found.is_isolated() { 0 } else { 1 }
   }
 
-  verdict = verifier.verify(table, shared) catch e { fail blame_walker(e, names) }
-  io.write_stdout(report.text(verdict, names, shared)) catch e { fail blame_output(e) }
+  verdict = verifier.verify(table, shares) catch e { fail blame_walker(e, names) }
+  io.write_stdout(report.text(verdict, names, shares)) catch e { fail blame_output(e) }
   if verdict is :isolated(_) { 0 } else { 1 }
 }
 
@@ -193,7 +193,7 @@ spec fn asks_for_unknown_domain() -> Bool {
 
 fn main() -> u8 {
   // The files are those that the command line names.
-  claim before run(options) {
+  claim before check_files(options) {
     any cli.read<Options>(_, _, _, _, _) returned given { given == options }
   }
 
@@ -229,7 +229,7 @@ fn main() -> u8 {
     return cli.report(e)
   }
 
-  run(options) catch failure {
+  check_files(options) catch failure {
     match failure {
       :bad_input(message) => io.report(2, "dma-verify: {message}")
       :no_verdict(message) => io.report(3, "dma-verify: {message}")

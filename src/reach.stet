@@ -71,7 +71,7 @@ fn is_preferred(a: Mapping, b: Mapping) -> Bool {
 }
 
 spec fn is_best_part(piece: Mapping, mappings: [Mapping]) -> Bool {
-  (any mapping in mappings { is_part_of(piece, mapping) }) and every other in mappings {
+  (any mapping in mappings { is_piece_of(piece, mapping) }) and every other in mappings {
     other.domain != piece.domain
       or other.pages.end <= piece.pages.first
       or piece.pages.end <= other.pages.first
@@ -79,7 +79,7 @@ spec fn is_best_part(piece: Mapping, mappings: [Mapping]) -> Bool {
   }
 }
 
-spec fn is_part_of(piece: Mapping, whole: Mapping) -> Bool {
+spec fn is_piece_of(piece: Mapping, whole: Mapping) -> Bool {
   piece.domain == whole.domain
     and piece.rights == whole.rights
     and whole.pages.first <= piece.pages.first
@@ -138,7 +138,7 @@ fn preferred_parts(mappings: [Mapping]) -> List<Mapping> {
     } else if started.peek() is some(best) {
       if best.pages.end > page {
         end = min(best.pages.end, next_start)
-        parts.push(part_of(best, PageRange { first: page, end }))
+        parts.push(piece_of(best, PageRange { first: page, end }))
         page = end
       } else {
         started.pop(is_preferred)
@@ -151,7 +151,7 @@ fn preferred_parts(mappings: [Mapping]) -> List<Mapping> {
   parts
 }
 
-fn part_of(mapping: Mapping, range: PageRange) -> Mapping {
+fn piece_of(mapping: Mapping, range: PageRange) -> Mapping {
   proved require mapping.pages.first <= range.first and range.end <= mapping.pages.end
 
   Mapping { ..mapping, device_page: access_to(range.first, mapping).device_page, pages: range }

@@ -27,15 +27,15 @@ fn first_unshared_by_page(
 ) -> Page? {
   var page = range.first
   while page < range.end {
-    if not declares(shares.declarations, a, b, mode, page) { return page }
-    if not declares(shares.declarations, b, a, mode.reversed(), page) { return page }
+    if not lines_allow(shares.declarations, a, b, mode, page) { return page }
+    if not lines_allow(shares.declarations, b, a, mode.reversed(), page) { return page }
     page += 1
   }
 
   none
 }
 
-fn declares(
+fn lines_allow(
   declarations: [Declaration],
   domain: Domain,
   partner: Domain,

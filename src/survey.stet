@@ -40,7 +40,7 @@ pub spec fn is_true_of(contents: Contents, mapping: Mapping) -> Bool {
 }
 
 // If this device page leads anywhere, a mapping gives its domain that page, with the same rights.
-pub spec fn is_listed(contents: Contents, mappings: [Mapping], domain: Int, page: Int) -> Bool {
+pub spec fn has_target_of(contents: Contents, mappings: [Mapping], domain: Int, page: Int) -> Bool {
   if contents.target(domain, page) is some(target) {
     any mapping in mappings {
       mapping.domain == domain
@@ -77,7 +77,7 @@ pub fn mappings(table: Table, domain_count: Domain, top: Page) -> List<Mapping> 
   claim every contents: Contents {
     if succeeds and translations_are_true(contents) {
       every domain in 0..Int(domain_count) {
-        every page in 0..device_pages { is_listed(contents, result, domain, page) }
+        every page in 0..device_pages { has_target_of(contents, result, domain, page) }
       }
     }
   }
