@@ -1,6 +1,6 @@
 // A slow model of --all and --domain, for tests to check them against. It follows the words of the
 // requirements, one page at a time, in worlds so small that their mappings and lines often meet.
-import ./aliases { Access, Alias }
+import ./counterexamples { Access, Counterexample }
 import ./declarations { Declaration, Mode }
 import ./notes { Note, Unused }
 import ./pages { Domain, Mapping, Page, PageRange, Rights }
@@ -127,7 +127,7 @@ pub fn aliases(mappings: [Mapping], declared: [Declaration]) -> List<Run> {
       while breach(mappings, declared, a, b, end) == here { end += 1 }
       first = access(mappings, a, page) else panic("both reach the page")
       second = access(mappings, b, page) else panic("both reach the page")
-      found.push(Run { alias: Alias { page, first, second }, end })
+      found.push(Run { start: Counterexample { page, first, second }, end })
     }
   }
 
@@ -187,7 +187,7 @@ pub fn notes(mappings: [Mapping], declared: [Declaration]) -> List<Note> {
 
 pub fn aliases_with(domain: Domain, mappings: [Mapping], declared: [Declaration]) -> List<Run> {
   aliases(mappings, declared).filter(run => {
-    [run.alias.first, run.alias.second].any(way => way.domain == domain)
+    [run.start.first, run.start.second].any(way => way.domain == domain)
   })
 }
 

@@ -31,7 +31,7 @@ pub spec fn are_aliases_with(
 
 pub fn find_with(domain: Domain, mappings: [Mapping], shares: Shares) -> List<Run> {
   claim are_aliases_with(domain, mappings, shares.declarations, result)
-  claim every run in result { is_real(shares.declarations, mappings, run.alias) }
+  claim every run in result { is_real(shares.declarations, mappings, run.start) }
 
   list_with(domain, Reach(mappings), shares)
 }
@@ -84,7 +84,7 @@ fn list_with(domain: Domain, reach: Reach, shares: Shares) -> List<Run> {
     prove any_covers(stretches, partner, page)
   }
 
-  runs.sort_by(run => (run.alias.page, run.alias.first.domain, run.alias.second.domain))
+  runs.sort_by(run => (run.start.page, run.start.first.domain, run.start.second.domain))
   runs
 }
 
@@ -97,9 +97,9 @@ spec fn are_stretches_in_order(own: [Stretch], domain: Domain, reach: Reach) -> 
 
 // The run is between this domain and the stretch's, which has all of its pages.
 spec fn is_inside(run: Run, domain: Domain, other: Stretch) -> Bool {
-  run.alias.first.domain == min(domain, other.domain)
-    and run.alias.second.domain == max(domain, other.domain)
-    and other.pages.first <= run.alias.page
+  run.start.first.domain == min(domain, other.domain)
+    and run.start.second.domain == max(domain, other.domain)
+    and other.pages.first <= run.start.page
     and run.end <= other.pages.end
 }
 
@@ -211,7 +211,7 @@ proof fn agreeing_reach_has_same_runs(
 
   prove every run in found {
     every page: Int {
-      is_like(whole, lines, run.alias, page) == is_like(partial, lines, run.alias, page)
+      is_like(whole, lines, run.start, page) == is_like(partial, lines, run.start, page)
     }
   }
 }
@@ -247,12 +247,12 @@ proof fn has_each_longest_run(
     is_longest_run(reach, lines, run)
   claim runs.has(run)
 
-  Alias { page, first, second } = run.alias
+  Counterexample { page, first, second } = run.start
   prove every other in runs {
     if other.lists(first.domain, second.domain, page) { other == run }
   } by {
     prove every each: Int {
-      is_like(reach, lines, other.alias, each) == is_like(reach, lines, run.alias, each)
+      is_like(reach, lines, other.start, each) == is_like(reach, lines, run.start, each)
     }
   }
 }

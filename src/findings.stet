@@ -1,5 +1,5 @@
 // Works out the report of --all, or just the part of it that concerns one domain.
-import ./aliases { Alias, is_real }
+import ./counterexamples { Counterexample, is_real }
 import ./declarations { Declaration, are_in_line_order }
 import ./notes { Note, are_notes_on }
 import ./page_sets { PageSet }
@@ -13,7 +13,7 @@ import ./shares { Shares }
 pub data Findings {
   domain: Domain?,
   mapping_count: Size,
-  plain_alias: Alias?,
+  plain_alias: Counterexample?,
   runs: List<Run>,
   notes: List<Note>,
 }
@@ -26,7 +26,7 @@ pub spec fn Findings.is_all_of(self, mappings: [Mapping], lines: [Declaration]) 
     and @mapping_count == mappings.size
     and @plain_alias is none
     and are_aliases_in(mappings, lines, @runs)
-    and @runs.is_empty() == aliases.is_isolated(lines, mappings)
+    and @runs.is_empty() == counterexamples.is_isolated(lines, mappings)
     and are_notes_on(lines, mappings, @notes)
     and notes.are_sorted(@notes)
 }
@@ -60,9 +60,12 @@ pub fn Findings.of_domain(
   shares: Shares,
 ) -> Findings {
   claim result.domain == domain
-  claim result.is_isolated() == aliases.is_isolated(shares.declarations, old mappings)
-  claim every run in result.runs { is_real(shares.declarations, old mappings, run.alias) }
-  claim if result.plain_alias is some(alias) { is_real(shares.declarations, old mappings, alias) }
+  claim result.is_isolated() == counterexamples.is_isolated(shares.declarations, old mappings)
+  claim every run in result.runs { is_real(shares.declarations, old mappings, run.start) }
+  claim if result.plain_alias is some(example) {
+    is_real(shares.declarations, old mappings, example)
+  }
+
   claim every all: Findings {
     if are_disjoint(old mappings)
         and are_in_line_order(shares.declarations)
@@ -72,14 +75,14 @@ pub fn Findings.of_domain(
   }
 
   mapping_count = mappings.size
-  plain_alias = aliases.find(mappings, shares)
+  plain_alias = counterexamples.find(mappings, shares)
 
   keep_overlapping(domain, edit mappings)
   lines = shares.declarations.filter(line => line.concerns(domain))
   found = runs.find_with(domain, mappings, shares)
   noted = notes.list(lines, mappings)
 
-  prove if found.first() is some(run) { is_real(shares.declarations, old mappings, run.alias) }
+  prove if found.first() is some(run) { is_real(shares.declarations, old mappings, run.start) }
 
   prove every all: Findings {
     if are_disjoint(old mappings)

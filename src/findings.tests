@@ -21,7 +21,7 @@ test "a domain's findings are the model's for its own pairs, with the whole tabl
     expect found == Findings {
       ..whole,
       domain,
-      plain_alias: aliases.find(mappings, shares),
+      plain_alias: counterexamples.find(mappings, shares),
       runs: by_page.aliases_with(domain, mappings, declarations),
       notes: by_page.notes_with(domain, mappings, declarations),
     }

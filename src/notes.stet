@@ -1,7 +1,7 @@
 // Finds the lines of the shares that allow more than the table needs.
 part domain_notes
 
-import ./aliases { is_isolated, reaches, writes }
+import ./counterexamples { is_isolated, reaches, writes }
 import ./declarations { Declaration, Mode, are_in_line_order, mode_allowing }
 import ./page_sets { CountedSet, PageSet, any_has, are_apart }
 import ./pages { Domain, Mapping, Page, PageRange }

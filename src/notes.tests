@@ -1,4 +1,4 @@
-import ./aliases { Alias }
+import ./counterexamples { Counterexample }
 import ./by_page { Entries, Lines }
 import ./pages { PageRange, Rights }
 import ./shares { Shares }
@@ -66,17 +66,18 @@ test "following the notes never makes a table that passes fail" (entries: Entrie
   // Few tables pass by chance, so lines are added until this one does.
   mappings = by_page.mappings_of(entries)
   var declarations = by_page.declarations_of(lines)
-  while aliases.find(mappings, Shares(declarations)) is some(Alias { page, first, second }) {
+  while counterexamples.find(mappings, Shares(declarations))
+      is some(Counterexample { page, first, second }) {
     for (a, b) in [(first, second), (second, first)] {
       declarations.push(Declaration {
         line_number: declarations.size + 1,
         domain: a.domain,
         partner: b.domain,
         pages: PageRange { first: page, end: page + 2 },
-        mode: aliases.needed_mode(a.rights, b.rights),
+        mode: counterexamples.needed_mode(a.rights, b.rights),
       })
     }
   }
 
-  expect aliases.find(mappings, Shares(trimmed(declarations, mappings))) is none
+  expect counterexamples.find(mappings, Shares(trimmed(declarations, mappings))) is none
 }

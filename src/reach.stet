@@ -1,6 +1,6 @@
 // Works out each domain's access to each physical page. Where a domain has several device addresses
 // for a page, that's the lowest one that can write, or else the lowest.
-import ./aliases { Access, access_to, leads_to, reaches }
+import ./counterexamples { Access, access_to, leads_to, reaches }
 import ./pages { Domain, Mapping, Page, PageRange, Rights, are_disjoint, max_physical_pages }
 
 // For each domain, the parts of its mappings that are its accesses, in order of physical page.

@@ -1,5 +1,5 @@
 // Puts a verdict, or the findings of --all or --domain, into words.
-import ./aliases { Access, Alias }
+import ./counterexamples { Access, Counterexample }
 import ./contents { declares }
 import ./declarations { Declaration }
 import ./findings { Findings }
@@ -31,7 +31,7 @@ pub spec fn tells(
 ) -> Bool {
   match verdict {
     :isolated(_) => words.starts_with("isolated: ")
-    :aliased(Alias { page, first, second }) => {
+    :aliased(Counterexample { page, first, second }) => {
       first.domain < names.size
         and second.domain < names.size
         and words
@@ -84,7 +84,7 @@ pub fn text(verdict: Verdict, names: [Text], shares: Shares) -> Text {
       domains = names.size.with_noun("domain", "domains")
       "isolated: no page escapes its owner ({domains}, {mapping_count.with_noun("mapping", "mappings")})\n"
     }
-    :aliased(alias) => alias_text(alias, "", names, shares)
+    :aliased(example) => counterexample_text(example, "", names, shares)
   }
 }
 
@@ -111,9 +111,9 @@ pub fn runs_text(found: [Run], names: [Text], shares: Shares) -> Text {
 
 fn run_text(run: Run, names: [Text], shares: Shares) -> Text {
   // It has the three lines of a verdict about its first page, and the first of them may say more.
-  spec page = run.alias.page
-  spec first = run.alias.first
-  spec second = run.alias.second
+  spec page = run.start.page
+  spec first = run.start.first
+  spec second = run.start.second
   claim result.starts_with(
     "alias: two domains reach the physical page at ".bytes
       + address(page).bytes
@@ -127,12 +127,12 @@ fn run_text(run: Run, names: [Text], shares: Shares) -> Text {
         + line_about(second, first.domain, page, names, shares.declarations)
     )
 
-  count = run.end - run.alias.page
-  if count == 1 { return alias_text(run.alias, "", names, shares) }
+  count = run.end - run.start.page
+  if count == 1 { return counterexample_text(run.start, "", names, shares) }
 
   last_byte = run.end * page_bytes - 1
   extent = " (first of {count.with_commas()}, through 0x{last_byte.hex(1)})"
-  alias_text(run.alias, extent, names, shares)
+  counterexample_text(run.start, extent, names, shares)
 }
 
 pub spec fn notes_listing(found: [Note]) -> [u8] { found.flat_map(note => note_text(note).bytes) }
@@ -178,16 +178,21 @@ pub fn last_line(found: Findings, names: [Text], shares: Shares) -> Text {
 
   if found.is_isolated() { return text(:isolated(found.mapping_count), names, shares) }
 
-  escaping = PageSet.of(found.runs.map(run => PageRange { first: run.alias.page, end: run.end }))
+  escaping = PageSet.of(found.runs.map(run => PageRange { first: run.start.page, end: run.end }))
   page_count = escaping.page_count().with_noun("page", "pages")
   with_whom = if found.domain is some(domain) { " with {names[domain]}" } else { "" }
   "escaping: {page_count}, in {found.runs.size.with_noun("alias", "aliases")}{with_whom}\n"
 }
 
-fn alias_text(alias: Alias, extent: Str, names: [Text], shares: Shares) -> Text {
-  "alias: two domains reach the physical page at {address(alias.page)}{extent}\n"
-    + side(alias.first, alias.second.domain, alias.page, names, shares)
-    + side(alias.second, alias.first.domain, alias.page, names, shares)
+fn counterexample_text(
+  example: Counterexample,
+  extent: Str,
+  names: [Text],
+  shares: Shares,
+) -> Text {
+  "alias: two domains reach the physical page at {address(example.page)}{extent}\n"
+    + side(example.first, example.second.domain, example.page, names, shares)
+    + side(example.second, example.first.domain, example.page, names, shares)
 }
 
 fn side(access: Access, other: Domain, page: Page, names: [Text], shares: Shares) -> Text {

@@ -11,7 +11,7 @@ fn declared(domain: Domain, partner: Domain, first: Page, end: Page, mode: Mode)
 }
 
 fn bounds(mappings: [Mapping], declarations: [Declaration]) -> List<(Int, Int)> {
-  list(Reach(mappings), Shares(declarations)).map(run => (Int(run.alias.page), Int(run.end)))
+  list(Reach(mappings), Shares(declarations)).map(run => (Int(run.start.page), Int(run.end)))
 }
 
 test "a run goes on past the ends of entries and lines, and past a third domain" {
@@ -56,5 +56,5 @@ test "the runs are the model's, by blocks or by single pages" (entries: Entries,
   found = list(Reach(mappings), shares)
   expect found == by_page.aliases(mappings, declarations)
   expect found == list(Reach(by_page.single_pages(mappings)), shares)
-  expect found.is_empty() == (aliases.find(mappings, shares) is none)
+  expect found.is_empty() == (counterexamples.find(mappings, shares) is none)
 }

@@ -10,7 +10,7 @@ test "an alias deep inside two overlapping blocks is confirmed by the walker" {
   var image = Image(["a", "b"])
   image.map(0, 262_144, 1000, :block_1g)
   image.map(1, 512, 263_143, :block_2m)
-  expect verify(Table.load(image.bytes()), Shares([])) == :aliased(Alias {
+  expect verify(Table.load(image.bytes()), Shares([])) == :aliased(Counterexample {
     page: 263_143,
     first: Access { domain: 0, device_page: 524_287, rights: :read_write },
     second: Access { domain: 1, device_page: 512, rights: :read_write },
@@ -21,7 +21,7 @@ test "two domains that use the same table alias its pages, with the rights on th
   var image = Image(["a", "b"])
   image.map(0, 3, 70)
   image.tables[1][1] = images.entry(2, images.read_bit)
-  expect verify(Table.load(image.bytes()), Shares([])) == :aliased(Alias {
+  expect verify(Table.load(image.bytes()), Shares([])) == :aliased(Counterexample {
     page: 70,
     first: Access { domain: 0, device_page: 3, rights: :read_write },
     second: Access { domain: 1, device_page: 262_147, rights: :read_only },
@@ -153,7 +153,7 @@ test "the verdict is that of a page-by-page walk" (entries: Entries, lines: List
   escaped = escaped_pages(table, entries, declared)
   match verify(table, Shares(declared)) {
     :isolated(_) => expect escaped.is_empty()
-    :aliased(alias) => expect escaped.has(alias.page)
+    :aliased(example) => expect escaped.has(example.page)
   }
 }
 
@@ -186,18 +186,19 @@ fn expect_verdict_of_model(image: [u8], declared: [Declaration]) {
       expect not model.mappings.any(mapping => escapes(model, declared, mapping.pages.first))
       expect not declared.any(line => escapes(model, declared, line.pages.end))
     }
-    :aliased(alias) => {
-      expect escapes(model, declared, alias.page) and alias.first.domain != alias.second.domain
+    :aliased(example) => {
+      expect escapes(model, declared, example.page)
+        and example.first.domain != example.second.domain
 
       // These two accesses break the rule themselves, whatever else reaches the page.
-      a = (alias.first.domain, alias.first.rights)
-      b = (alias.second.domain, alias.second.rights)
-      expect not (is_licensed(declared, alias.page, a, b)
-        and is_licensed(declared, alias.page, b, a))
-      for access in [alias.first, alias.second] {
+      a = (example.first.domain, example.first.rights)
+      b = (example.second.domain, example.second.rights)
+      expect not (is_licensed(declared, example.page, a, b)
+        and is_licensed(declared, example.page, b, a))
+      for access in [example.first, example.second] {
         found = model.mappings_at(access.domain, access.device_page, access.device_page + 1)
         expect found.size == 1 and found[0].rights == access.rights
-        expect found[0].pages.first + (access.device_page - found[0].device_page) == alias.page
+        expect found[0].pages.first + (access.device_page - found[0].device_page) == example.page
       }
     }
   }

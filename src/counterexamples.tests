@@ -31,7 +31,7 @@ test "neighbors, and a domain's own aliases, are isolated" {
 
 test "a page inside another domain's block is reported with both device pages" {
   mappings = [mapped(1, 9, 611, 612, :write_only), mapped(0, 1024, 100, 612)]
-  expect find(mappings, Shares([])) == Alias {
+  expect find(mappings, Shares([])) == Counterexample {
     page: 611,
     first: Access { domain: 0, device_page: 1535, rights: :read_write },
     second: Access { domain: 1, device_page: 9, rights: :write_only },

@@ -1,4 +1,4 @@
-// Finds a physical page that two domains reach without sharing it.
+// Finds one physical page that two domains reach without sharing it, if there is any.
 part guarantees
 
 import ./contents { declares }
@@ -10,7 +10,8 @@ import ./shares { Shares }
 // One domain's way to a physical page.
 pub data Access { domain: Domain, device_page: DevicePage, rights: Rights }
 
-pub data Alias { page: Page, first: Access, second: Access }
+// Two domains' ways to one page.
+pub data Counterexample { page: Page, first: Access, second: Access }
 
 // The narrowest mode in which the domain with the rights `a` can share a page with the other.
 pub fn needed_mode(a: Rights, b: Rights) -> Mode {
@@ -40,24 +41,28 @@ pub spec fn leads_to(mapping: Mapping, access: Access, page: Page) -> Bool {
     and access.device_page - mapping.device_page == page - mapping.pages.first
 }
 
-pub spec fn is_forbidden(declarations: [Declaration], alias: Alias) -> Bool {
-  mode = needed_mode(alias.first.rights, alias.second.rights)
-  alias.first.domain != alias.second.domain
-    and not is_shared(declarations, alias.first.domain, alias.second.domain, mode, alias.page)
+pub spec fn is_forbidden(declarations: [Declaration], example: Counterexample) -> Bool {
+  mode = needed_mode(example.first.rights, example.second.rights)
+  example.first.domain != example.second.domain
+    and not is_shared(declarations, example.first.domain, example.second.domain, mode, example.page)
 }
 
-pub spec fn is_real(declarations: [Declaration], mappings: [Mapping], alias: Alias) -> Bool {
-  is_forbidden(declarations, alias)
-    and (any mapping in mappings { leads_to(mapping, alias.first, alias.page) })
-    and (any mapping in mappings { leads_to(mapping, alias.second, alias.page) })
+pub spec fn is_real(
+  declarations: [Declaration],
+  mappings: [Mapping],
+  example: Counterexample,
+) -> Bool {
+  is_forbidden(declarations, example)
+    and (any mapping in mappings { leads_to(mapping, example.first, example.page) })
+    and (any mapping in mappings { leads_to(mapping, example.second, example.page) })
 }
 
 // Sweeps up through physical memory, and compares each mapping with the earlier ones that are still
 // open. Only the longest is kept open for each domain and rights, so a domain that maps one scratch
 // page a million times doesn't cost a million comparisons each time.
-pub fn find(mappings: [Mapping], shares: Shares) -> Alias? {
+pub fn find(mappings: [Mapping], shares: Shares) -> Counterexample? {
   claim (result is none) == is_isolated(shares.declarations, mappings)
-  claim if result is some(alias) { is_real(shares.declarations, mappings, alias) }
+  claim if result is some(example) { is_real(shares.declarations, mappings, example) }
   claim terminates
   claim never panics
 
@@ -75,7 +80,7 @@ pub fn find(mappings: [Mapping], shares: Shares) -> Alias? {
     for k, earlier in open {
       invariant every kept in open[..k] { is_allowed(shares.declarations, kept, mapping) }
 
-      if first_between(earlier, mapping, shares) is some(alias) { return alias }
+      if first_between(earlier, mapping, shares) is some(example) { return example }
     }
 
     // A closed mapping can't clash with this one either: it has ended, or an open one covers it.
@@ -108,12 +113,12 @@ fn advance(edit open: List<Mapping>, next: Mapping) {
 }
 
 // Returns the first page at which these two mappings break the rule.
-fn first_between(a: Mapping, b: Mapping, shares: Shares) -> Alias? {
+fn first_between(a: Mapping, b: Mapping, shares: Shares) -> Counterexample? {
   claim (result is none) == is_allowed(shares.declarations, a, b)
-  claim if result is some(alias) {
-    is_forbidden(shares.declarations, alias)
-      and leads_to(a, alias.first, alias.page)
-      and leads_to(b, alias.second, alias.page)
+  claim if result is some(example) {
+    is_forbidden(shares.declarations, example)
+      and leads_to(a, example.first, example.page)
+      and leads_to(b, example.second, example.page)
   }
 
   first = max(a.pages.first, b.pages.first)
@@ -122,7 +127,7 @@ fn first_between(a: Mapping, b: Mapping, shares: Shares) -> Alias? {
 
   mode = needed_mode(a.rights, b.rights)
   page = try scan.first_unshared(shares, a.domain, b.domain, mode, PageRange { first, end })
-  Alias { page, first: access_to(page, a), second: access_to(page, b) }
+  Counterexample { page, first: access_to(page, a), second: access_to(page, b) }
 }
 
 pub fn access_to(page: Page, mapping: Mapping) -> Access {
