@@ -4,7 +4,7 @@ import ./counterexamples { Access, Counterexample }
 import ./declarations { Declaration, Mode }
 import ./notes { Note, Unused }
 import ./pages { Domain, Mapping, Page, PageRange, Rights }
-import ./runs { Run }
+import ./aliases { Alias }
 
 pub const domain_count = 3
 
@@ -115,9 +115,9 @@ fn breach(
   if consents(first, second) and consents(second, first) { none } else { (first, second) }
 }
 
-pub fn aliases(mappings: [Mapping], declared: [Declaration]) -> List<Run> {
+pub fn aliases_in(mappings: [Mapping], declared: [Declaration]) -> List<Alias> {
   pairs: List<(Domain, Domain)> = [(0, 1), (0, 2), (1, 2)]
-  var found = List<Run>()
+  var found = List<Alias>()
   for page in 0..page_count {
     for (a, b) in pairs {
       here = breach(mappings, declared, a, b, page) else continue
@@ -127,7 +127,7 @@ pub fn aliases(mappings: [Mapping], declared: [Declaration]) -> List<Run> {
       while breach(mappings, declared, a, b, end) == here { end += 1 }
       first = access(mappings, a, page) else panic("both reach the page")
       second = access(mappings, b, page) else panic("both reach the page")
-      found.push(Run { start: Counterexample { page, first, second }, end })
+      found.push(Alias { start: Counterexample { page, first, second }, end })
     }
   }
 
@@ -149,7 +149,7 @@ fn writes_any(mappings: [Mapping], domain: Domain, used: [Page]) -> Bool {
   used.any(page => access(mappings, domain, page)?.rights is some(:write_only | :read_write))
 }
 
-// The longest stretches of these pages, which are in order.
+// The longest runs of these pages, which are in order.
 fn runs_of(listed: [Page]) -> List<PageRange> {
   listed.filter(page => not listed.any(other => other == page - 1)).map(first => {
     var end = first + 1
@@ -185,9 +185,9 @@ pub fn notes(mappings: [Mapping], declared: [Declaration]) -> List<Note> {
   found
 }
 
-pub fn aliases_with(domain: Domain, mappings: [Mapping], declared: [Declaration]) -> List<Run> {
-  aliases(mappings, declared).filter(run => {
-    [run.start.first, run.start.second].any(way => way.domain == domain)
+pub fn aliases_with(domain: Domain, mappings: [Mapping], declared: [Declaration]) -> List<Alias> {
+  aliases_in(mappings, declared).filter(alias => {
+    [alias.start.first, alias.start.second].any(way => way.domain == domain)
   })
 }
 

@@ -33,7 +33,7 @@ proof fn aliases_are_what_escapes(
   contents: Contents,
   mappings: [Mapping],
   declarations: [Declaration],
-  found: [Run],
+  found: [Alias],
 ) {
   require are_aliases_in(mappings, declarations, found)
   claim if are_mappings_of(contents, mappings) { lists_what_escapes(contents, declarations, found) }

@@ -5,39 +5,39 @@ import ./notes { Note, are_notes_on }
 import ./page_sets { PageSet }
 import ./pages { Domain, Mapping, are_disjoint }
 import ./reach { has_all_overlapping }
-import ./runs { Run, are_aliases_in }
+import ./aliases { Alias, are_aliases_in }
 import ./shares { Shares }
 
 // `mapping_count` is the whole table's. With a `domain`, so is `plain_alias`, which is what the
-// plain check finds. It isn't printed, but it fails the table even if there are no runs here.
+// plain check finds. It isn't printed, but it fails the table even if there are no aliases here.
 pub data Findings {
   domain: Domain?,
   mapping_count: Size,
   plain_alias: Counterexample?,
-  runs: List<Run>,
+  aliases: List<Alias>,
   notes: List<Note>,
 }
 
-pub fn Findings.is_isolated(self) -> Bool { @runs.is_empty() and @plain_alias is none }
+pub fn Findings.is_isolated(self) -> Bool { @aliases.is_empty() and @plain_alias is none }
 
 // It's the report of --all on these mappings and lines.
 pub spec fn Findings.is_all_of(self, mappings: [Mapping], lines: [Declaration]) -> Bool {
   @domain is none
     and @mapping_count == mappings.size
     and @plain_alias is none
-    and are_aliases_in(mappings, lines, @runs)
-    and @runs.is_empty() == counterexamples.is_isolated(lines, mappings)
+    and are_aliases_in(mappings, lines, @aliases)
+    and @aliases.is_empty() == counterexamples.is_isolated(lines, mappings)
     and are_notes_on(lines, mappings, @notes)
     and notes.are_sorted(@notes)
 }
 
-// It has the verdict of --all, and just those of its runs and notes that concern the domain, in its
-// order.
+// It has the verdict of --all, and just those of its aliases and notes that concern the domain, in
+// its order.
 pub spec fn Findings.is_part_of(self, all: Findings) -> Bool {
   @domain is some(own)
     and @is_isolated() == all.is_isolated()
     and @mapping_count == all.mapping_count
-    and @runs == all.runs.filter(run => run.concerns(own))
+    and @aliases == all.aliases.filter(alias => alias.concerns(own))
     and @notes == all.notes.filter(note => note.line.domain == own or note.line.partner == own)
 }
 
@@ -48,7 +48,7 @@ pub fn Findings.of_all(mappings: [Mapping], shares: Shares) -> Findings {
     domain: none,
     mapping_count: mappings.size,
     plain_alias: none,
-    runs: runs.find_all(mappings, shares),
+    aliases: aliases.find_all(mappings, shares),
     notes: notes.list(shares.declarations, mappings),
   }
 }
@@ -61,7 +61,7 @@ pub fn Findings.of_domain(
 ) -> Findings {
   claim result.domain == domain
   claim result.is_isolated() == counterexamples.is_isolated(shares.declarations, old mappings)
-  claim every run in result.runs { is_real(shares.declarations, old mappings, run.start) }
+  claim every alias in result.aliases { is_real(shares.declarations, old mappings, alias.start) }
   claim if result.plain_alias is some(example) {
     is_real(shares.declarations, old mappings, example)
   }
@@ -79,20 +79,27 @@ pub fn Findings.of_domain(
 
   keep_overlapping(domain, edit mappings)
   lines = shares.declarations.filter(line => line.concerns(domain))
-  found = runs.find_with(domain, mappings, shares)
+  found = aliases.find_with(domain, mappings, shares)
   noted = notes.list(lines, mappings)
 
-  prove if found.first() is some(run) { is_real(shares.declarations, old mappings, run.start) }
+  prove if found.first() is some(alias) { is_real(shares.declarations, old mappings, alias.start) }
 
   prove every all: Findings {
     if are_disjoint(old mappings)
         and are_in_line_order(shares.declarations)
         and all.is_all_of(old mappings, shares.declarations) {
-      found == all.runs.filter(run => run.concerns(domain))
+      found == all.aliases.filter(alias => alias.concerns(domain))
         and noted == all.notes.filter(note => note.line.concerns(domain))
     }
   } by {
-    runs.domain_gets_its_runs(domain, shares.declarations, old mappings, all.runs, mappings, found)
+    aliases.domain_gets_its_aliases(
+      domain,
+      shares.declarations,
+      old mappings,
+      all.aliases,
+      mappings,
+      found,
+    )
     notes.domain_gets_its_notes(
       domain,
       shares.declarations,
@@ -103,7 +110,7 @@ pub fn Findings.of_domain(
     )
   }
 
-  Findings { domain, mapping_count, plain_alias, runs: found, notes: noted }
+  Findings { domain, mapping_count, plain_alias, aliases: found, notes: noted }
 }
 
 // A domain's aliases and notes only depend on who reaches the pages that it does.

@@ -81,18 +81,18 @@ fn print_findings(found: Findings, names: [Text], shares: Shares) {
     io.printed() is some(words) and report.shows(words, found, names, shares)
   }
 
-  for batch in found.runs.chunks(1000) {
+  for batch in found.aliases.chunks(1000) {
     invariant io.printed() is some(words)
       and words + report.listing(_rest.remaining().flat_map(each => each), names, shares)
-        == report.listing(found.runs, names, shares)
+        == report.listing(found.aliases, names, shares)
 
-    io.write_stdout(report.runs_text(batch, names, shares))
+    io.write_stdout(report.aliases_text(batch, names, shares))
   }
 
   for batch in found.notes.chunks(1000) {
     invariant io.printed() is some(words)
       and words + report.notes_listing(_rest.remaining().flat_map(each => each))
-        == report.listing(found.runs, names, shares) + report.notes_listing(found.notes)
+        == report.listing(found.aliases, names, shares) + report.notes_listing(found.notes)
 
     io.write_stdout(report.notes_text(batch))
   }

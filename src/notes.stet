@@ -49,7 +49,7 @@ spec fn is_too_wide(mappings: [Mapping], line: Declaration) -> Bool {
   (any page: Page { is_used(mappings, line, page) }) and narrowed_mode(mappings, line) != line.mode
 }
 
-// It's a longest stretch of the line's unused pages.
+// It's a longest run of the line's unused pages.
 spec fn is_unused_run(run: PageRange, mappings: [Mapping], line: Declaration) -> Bool {
   (every page in run.first..run.end { line.pages.has(page) and not is_used(mappings, line, page) })
     and (run.first == line.pages.first or is_used(mappings, line, run.first - 1))

@@ -6,7 +6,7 @@ import ./contents { Contents, translations_are_true, walker_is_true_to }
 import ./declarations { Declaration, are_in_line_order }
 import ./findings { Findings }
 import ./pages { DevicePage, Domain, Mapping, Page, device_pages }
-import ./runs { Run, are_aliases_in, breaks_rule, is_listed }
+import ./aliases { Alias, are_aliases_in, breaks_rule, is_listed }
 import ./shares { Shares }
 import ./survey { WalkerFault, has_every_answer, was_covered }
 import ./walker { Table, Target }
@@ -111,7 +111,11 @@ spec fn escapes_at(
   }
 }
 
-spec fn lists_what_escapes(contents: Contents, declarations: [Declaration], found: [Run]) -> Bool {
+spec fn lists_what_escapes(
+  contents: Contents,
+  declarations: [Declaration],
+  found: [Alias],
+) -> Bool {
   every a: Domain {
     every b: Domain {
       every page: Page {
@@ -134,7 +138,9 @@ pub fn audit(table: Table, shares: Shares, domain: Domain?) -> Findings {
   claim every contents: Contents {
     if succeeds and walker_is_true_to(contents) {
       (if result.is_isolated() { contents.is_isolated(shares.declarations) })
-        and (every run in result.runs { is_escape(contents, shares.declarations, run.start) })
+        and (every alias in result.aliases {
+          is_escape(contents, shares.declarations, alias.start)
+        })
         and if result.plain_alias is some(example) {
           is_escape(contents, shares.declarations, example)
         }
@@ -144,7 +150,7 @@ pub fn audit(table: Table, shares: Shares, domain: Domain?) -> Findings {
   // Such a look would find just the pages that are listed, for just those pairs of domains.
   claim every contents: Contents {
     if succeeds and domain is none and walker_is_true_to(contents) {
-      lists_what_escapes(contents, shares.declarations, result.runs)
+      lists_what_escapes(contents, shares.declarations, result.aliases)
     }
   }
 
@@ -177,7 +183,7 @@ pub fn audit(table: Table, shares: Shares, domain: Domain?) -> Findings {
 
   // The walker confirmed both addresses of every alias.
   claim if succeeds {
-    every run in result.runs { was_confirmed(run.start) }
+    every alias in result.aliases { was_confirmed(alias.start) }
   }
 
   claim if succeeds and result.plain_alias is some(example) { was_confirmed(example) }
@@ -201,11 +207,11 @@ pub fn audit(table: Table, shares: Shares, domain: Domain?) -> Findings {
 
   prove every contents: Contents {
     if domain is none and are_mappings_of(contents, surveyed) {
-      lists_what_escapes(contents, shares.declarations, found.runs)
-        and (if found.runs.is_empty() { contents.is_isolated(shares.declarations) })
+      lists_what_escapes(contents, shares.declarations, found.aliases)
+        and (if found.aliases.is_empty() { contents.is_isolated(shares.declarations) })
     }
   } by {
-    aliases_are_what_escapes(contents, surveyed, shares.declarations, found.runs)
+    aliases_are_what_escapes(contents, surveyed, shares.declarations, found.aliases)
   }
 
   prove every contents: Contents {
@@ -214,10 +220,10 @@ pub fn audit(table: Table, shares: Shares, domain: Domain?) -> Findings {
     }
   }
 
-  for at, run in found.runs {
-    invariant every done in found.runs[..at] { was_confirmed(done.start) }
+  for at, alias in found.aliases {
+    invariant every done in found.aliases[..at] { was_confirmed(done.start) }
 
-    confirm(table, run.start)
+    confirm(table, alias.start)
   }
 
   if found.plain_alias is some(example) { confirm(table, example) }

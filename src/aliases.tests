@@ -11,10 +11,10 @@ fn declared(domain: Domain, partner: Domain, first: Page, end: Page, mode: Mode)
 }
 
 fn bounds(mappings: [Mapping], declarations: [Declaration]) -> List<(Int, Int)> {
-  list(Reach(mappings), Shares(declarations)).map(run => (Int(run.start.page), Int(run.end)))
+  list(Reach(mappings), Shares(declarations)).map(alias => (Int(alias.start.page), Int(alias.end)))
 }
 
-test "a run goes on past the ends of entries and lines, and past a third domain" {
+test "an alias goes on past the ends of entries and lines, and past a third domain" {
   mappings = [
     mapped(0, 0, 10, 20, :read_write),
     mapped(1, 90, 10, 15, :read_only),
@@ -32,7 +32,7 @@ test "a run goes on past the ends of entries and lines, and past a third domain"
   expect bounds(mappings, lines) == [(10, 20), (12, 13), (12, 13)]
 }
 
-test "a run ends where an access's rights change, and not where another address's do" {
+test "an alias ends where an access's rights change, and not where another address's do" {
   mappings = [
     mapped(0, 0, 10, 20, :read_only),
     mapped(1, 50, 10, 20, :read_write),
@@ -43,18 +43,18 @@ test "a run ends where an access's rights change, and not where another address'
   expect bounds(mappings, []) == [(10, 12), (12, 14), (14, 20)]
 }
 
-test "a run may end with the top page" {
+test "an alias may end with the top page" {
   top = pages.max_physical_pages
   mappings = [mapped(0, 0, top - 9, top, :read_only), mapped(1, 0, top - 5, top, :read_only)]
   expect bounds(mappings, [declared(0, 1, top - 1, top, :inbound)])
     == [(top - 5, top - 1), (top - 1, top)]
 }
 
-test "the runs are the model's, by blocks or by single pages" (entries: Entries, lines: Lines) {
+test "the aliases are the model's, by blocks or by single pages" (entries: Entries, lines: Lines) {
   (mappings, declarations) = (by_page.mappings_of(entries), by_page.declarations_of(lines))
   shares = Shares(declarations)
   found = list(Reach(mappings), shares)
-  expect found == by_page.aliases(mappings, declarations)
+  expect found == by_page.aliases_in(mappings, declarations)
   expect found == list(Reach(by_page.single_pages(mappings)), shares)
   expect found.is_empty() == (counterexamples.find(mappings, shares) is none)
 }

@@ -1,5 +1,5 @@
-// Lists every alias, each as a run of pages.
-part domain_runs
+// Lists every alias, for --all.
+part domain_aliases
 
 import ./counterexamples { Counterexample, is_forbidden, is_isolated, is_real, needed_mode }
 import ./declarations { Declaration }
@@ -13,18 +13,18 @@ import ./shares { Shares, has_same_mode }
 // A longest run of pages on which two domains break the rule, with the same rights and the same
 // declared modes. `start` is about its first page, and its first domain is the earlier in the
 // image.
-pub data Run { start: Counterexample, end: Page } where start.page < end
+pub data Alias { start: Counterexample, end: Page } where start.page < end
 
-pub spec fn Run.lists(self, a: Domain, b: Domain, page: Int) -> Bool {
+pub spec fn Alias.lists(self, a: Domain, b: Domain, page: Int) -> Bool {
   @start.first.domain == a and @start.second.domain == b and @start.page <= page < @end
 }
 
-pub spec fn Run.concerns(self, domain: Domain) -> Bool {
+pub spec fn Alias.concerns(self, domain: Domain) -> Bool {
   @start.first.domain == domain or @start.second.domain == domain
 }
 
-pub spec fn is_listed(runs: [Run], a: Domain, b: Domain, page: Int) -> Bool {
-  any run in runs { run.lists(a, b, page) }
+pub spec fn is_listed(aliases: [Alias], a: Domain, b: Domain, page: Int) -> Bool {
+  any alias in aliases { alias.lists(a, b, page) }
 }
 
 // The two domains' accesses break the rule at this page.
@@ -51,21 +51,21 @@ spec fn is_like(reach: Reach, lines: [Declaration], example: Counterexample, pag
     and has_same_modes(lines, example.first.domain, example.second.domain, example.page, page)
 }
 
-spec fn is_longest_run(reach: Reach, lines: [Declaration], run: Run) -> Bool {
-  example = run.start
+spec fn is_whole_alias(reach: Reach, lines: [Declaration], alias: Alias) -> Bool {
+  example = alias.start
   example.first.domain < example.second.domain
     and reach.access(example.first.domain, example.page) == example.first
     and reach.access(example.second.domain, example.page) == example.second
     and is_forbidden(lines, example)
-    and (every page in example.page..run.end { is_like(reach, lines, example, page) })
+    and (every page in example.page..alias.end { is_like(reach, lines, example, page) })
     and not is_like(reach, lines, example, example.page - 1)
-    and not is_like(reach, lines, example, run.end)
+    and not is_like(reach, lines, example, alias.end)
 }
 
 // No page is listed twice for one pair.
-pub spec fn has_no_repeats(runs: [Run]) -> Bool {
-  every i, x in runs {
-    every j, y in runs {
+pub spec fn has_no_repeats(aliases: [Alias]) -> Bool {
+  every i, x in aliases {
+    every j, y in aliases {
       i == j
         or x.start.first.domain != y.start.first.domain
         or x.start.second.domain != y.start.second.domain
@@ -75,17 +75,17 @@ pub spec fn has_no_repeats(runs: [Run]) -> Bool {
   }
 }
 
-spec fn place(run: Run) -> (Int, Int, Int) {
-  (run.start.page, run.start.first.domain, run.start.second.domain)
+spec fn place(alias: Alias) -> (Int, Int, Int) {
+  (alias.start.page, alias.start.first.domain, alias.start.second.domain)
 }
 
-spec fn are_sorted(runs: [Run]) -> Bool {
-  every at in 1..runs.size { place(runs[at - 1]) <= place(runs[at]) }
+spec fn are_sorted(aliases: [Alias]) -> Bool {
+  every at in 1..aliases.size { place(aliases[at - 1]) <= place(aliases[at]) }
 }
 
-// The runs are in order of their first pages, and then of their domains.
-pub fn list(reach: Reach, shares: Shares) -> List<Run> {
-  claim every run in result { is_longest_run(reach, shares.declarations, run) }
+// The aliases are in order of their first pages, and then of their domains.
+pub fn list(reach: Reach, shares: Shares) -> List<Alias> {
+  claim every alias in result { is_whole_alias(reach, shares.declarations, alias) }
   claim every a: Domain {
     every b: Domain {
       every page: Page {
@@ -100,73 +100,79 @@ pub fn list(reach: Reach, shares: Shares) -> List<Run> {
   claim are_sorted(result)
 
   stretches = reach.stretches()
-  var runs = List<Run>()
+  var aliases = List<Alias>()
   for at, earlier in stretches {
-    invariant are_runs_up_to(at, at + 1, stretches, reach, shares.declarations, runs)
+    invariant are_aliases_up_to(at, at + 1, stretches, reach, shares.declarations, aliases)
 
     // Those that start inside this one are all of other domains, so each comparison is needed.
     for k in at + 1..stretches.size {
-      invariant are_runs_up_to(at, k, stretches, reach, shares.declarations, runs)
+      invariant are_aliases_up_to(at, k, stretches, reach, shares.declarations, aliases)
 
       later = stretches[k]
       if later.pages.first >= earlier.pages.end { break }
       (a, b) = if earlier.domain < later.domain { (earlier, later) } else { (later, earlier) }
-      runs.append(between(a, b, reach, shares))
+      aliases.append(between(a, b, reach, shares))
     }
   }
 
-  runs.sort_by(run => (run.start.page, run.start.first.domain, run.start.second.domain))
-  runs
+  aliases.sort_by(alias => (alias.start.page, alias.start.first.domain, alias.start.second.domain))
+  aliases
 }
 
-// The runs are those of each pair of stretches that comes before the pair at `at` and `k`.
-spec fn are_runs_up_to(
+// The aliases are those of each pair of stretches that comes before the pair at `at` and `k`.
+spec fn are_aliases_up_to(
   at: Int,
   k: Int,
   stretches: [Stretch],
   reach: Reach,
   lines: [Declaration],
-  runs: [Run],
+  aliases: [Alias],
 ) -> Bool {
-  has_no_repeats(runs)
-    and (every run in runs { is_longest_run(reach, lines, run) })
+  has_no_repeats(aliases)
+    and (every alias in aliases { is_whole_alias(reach, lines, alias) })
     and (every i, a in stretches {
       every j, b in stretches {
-        if i < j and (i < at or (i == at and j < k)) { are_shared_or_listed(a, b, lines, runs) }
+        if i < j and (i < at or (i == at and j < k)) { are_shared_or_listed(a, b, lines, aliases) }
       }
     })
-    and every run in runs {
+    and every alias in aliases {
       any i, a in stretches {
         any j, b in stretches {
-          i < j and (i < at or (i == at and j < k)) and lies_in(run, a, b)
+          i < j and (i < at or (i == at and j < k)) and lies_in(alias, a, b)
         }
       }
     }
 }
 
-// The run is of these two stretches' domains, and both have all of its pages.
-spec fn lies_in(run: Run, a: Stretch, b: Stretch) -> Bool {
-  run.start.first.domain == min(a.domain, b.domain)
-    and run.start.second.domain == max(a.domain, b.domain)
-    and max(a.pages.first, b.pages.first) <= run.start.page
-    and run.end <= min(a.pages.end, b.pages.end)
+// The alias is of these two stretches' domains, and both have all of its pages.
+spec fn lies_in(alias: Alias, a: Stretch, b: Stretch) -> Bool {
+  alias.start.first.domain == min(a.domain, b.domain)
+    and alias.start.second.domain == max(a.domain, b.domain)
+    and max(a.pages.first, b.pages.first) <= alias.start.page
+    and alias.end <= min(a.pages.end, b.pages.end)
 }
 
 // Each page of both stretches is either shared or listed.
-spec fn are_shared_or_listed(a: Stretch, b: Stretch, lines: [Declaration], runs: [Run]) -> Bool {
+spec fn are_shared_or_listed(
+  a: Stretch,
+  b: Stretch,
+  lines: [Declaration],
+  aliases: [Alias],
+) -> Bool {
   every page: Page {
     if a.pages.has(page) and b.pages.has(page) {
       is_shared(lines, a.domain, b.domain, needed_mode(a.rights, b.rights), page)
-        or is_listed(runs, min(a.domain, b.domain), max(a.domain, b.domain), page)
+        or is_listed(aliases, min(a.domain, b.domain), max(a.domain, b.domain), page)
     }
   }
 }
 
-// The rights are the same all through two stretches, so only a declared mode can cut a run short.
-fn between(a: Stretch, b: Stretch, reach: Reach, shares: Shares) -> List<Run> {
+// The rights are the same all through two stretches, so only a declared mode can cut an alias
+// short.
+fn between(a: Stretch, b: Stretch, reach: Reach, shares: Shares) -> List<Alias> {
   proved require a.domain < b.domain, reach.has_stretch(a), reach.has_stretch(b)
-  claim every run in result {
-    is_longest_run(reach, shares.declarations, run) and lies_in(run, a, b)
+  claim every alias in result {
+    is_whole_alias(reach, shares.declarations, alias) and lies_in(alias, a, b)
   }
 
   claim are_shared_or_listed(a, b, shares.declarations, result)
@@ -175,17 +181,19 @@ fn between(a: Stretch, b: Stretch, reach: Reach, shares: Shares) -> List<Run> {
 
   mode = needed_mode(a.rights, b.rights)
   end = min(a.pages.end, b.pages.end)
-  var runs = List<Run>(), next = max(a.pages.first, b.pages.first)
+  var aliases = List<Alias>(), next = max(a.pages.first, b.pages.first)
   while next < end {
     invariant next >= max(a.pages.first, b.pages.first)
-    invariant every run in runs {
-      is_longest_run(reach, shares.declarations, run) and lies_in(run, a, b) and run.end <= next
+    invariant every alias in aliases {
+      is_whole_alias(reach, shares.declarations, alias)
+        and lies_in(alias, a, b)
+        and alias.end <= next
     }
 
-    invariant has_no_repeats(runs)
+    invariant has_no_repeats(aliases)
     invariant every page in max(a.pages.first, b.pages.first)..next {
       is_shared(shares.declarations, a.domain, b.domain, mode, page)
-        or is_listed(runs, a.domain, b.domain, page)
+        or is_listed(aliases, a.domain, b.domain, page)
     }
 
     invariant next == max(a.pages.first, b.pages.first)
@@ -202,10 +210,10 @@ fn between(a: Stretch, b: Stretch, reach: Reach, shares: Shares) -> List<Run> {
     )
 
     next = min(end, mode_change)
-    runs.push(Run { start: Counterexample { page, first, second }, end: next })
+    aliases.push(Alias { start: Counterexample { page, first, second }, end: next })
   }
 
-  runs
+  aliases
 }
 
 // Some mapping of each domain has the page, and the two break the rule there. It doesn't matter
@@ -228,29 +236,29 @@ pub spec fn breaks_rule(
   }
 }
 
-// A page is listed for two domains just when they break the rule there, and only once. The runs
+// A page is listed for two domains just when they break the rule there, and only once. The aliases
 // are sorted, each is as long as it can be, and each shows the accesses at its first page.
-pub spec fn are_aliases_in(mappings: [Mapping], lines: [Declaration], runs: [Run]) -> Bool {
+pub spec fn are_aliases_in(mappings: [Mapping], lines: [Declaration], aliases: [Alias]) -> Bool {
   (every a: Domain {
     every b: Domain {
       every page: Page {
-        is_listed(runs, a, b, page) == (a < b and breaks_rule(mappings, lines, a, b, page))
+        is_listed(aliases, a, b, page) == (a < b and breaks_rule(mappings, lines, a, b, page))
       }
     }
   })
-    and has_no_repeats(runs)
-    and are_sorted(runs)
+    and has_no_repeats(aliases)
+    and are_sorted(aliases)
     and (any reach: Reach {
-      reach.is_of(mappings) and every run in runs { is_longest_run(reach, lines, run) }
+      reach.is_of(mappings) and every alias in aliases { is_whole_alias(reach, lines, alias) }
     })
-    and every run in runs {
-      is_forbidden(lines, run.start)
-        and is_access(mappings, run.start.first, run.start.page)
-        and is_access(mappings, run.start.second, run.start.page)
+    and every alias in aliases {
+      is_forbidden(lines, alias.start)
+        and is_access(mappings, alias.start.first, alias.start.page)
+        and is_access(mappings, alias.start.second, alias.start.page)
     }
 }
 
-pub fn find_all(mappings: [Mapping], shares: Shares) -> List<Run> {
+pub fn find_all(mappings: [Mapping], shares: Shares) -> List<Alias> {
   claim are_aliases_in(mappings, shares.declarations, result)
   claim result.is_empty() == is_isolated(shares.declarations, mappings)
 
