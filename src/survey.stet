@@ -1,7 +1,7 @@
 // Finds all that a table maps, by asking the walker about the whole of each domain's address space.
 // Nothing else reads the image, so the verifier can't understand it differently from the boot
 // loader.
-import ./contents { Contents, translations_are_true }
+import ./contents { Contents, translations_are_true, walker_is_true_to }
 import ./pages { DevicePage, Domain, Mapping, Page, PageRange, are_disjoint, device_pages }
 import ./walker { Table, Target, Translation }
 
@@ -9,13 +9,22 @@ import ./walker { Table, Target, Translation }
 pub data WalkerFault { domain: Domain, device_page: DevicePage }
 
 // Some answer so far says what this device page translates to.
-pub spec fn was_covered(domain: Int, page: Int) -> Bool {
+spec fn was_covered(domain: Int, page: Int) -> Bool {
   any Table.translate(_, asked, first) returned answer {
     asked == domain and first <= page < first + answer.page_count
   }
 }
 
-pub spec fn is_answer(mapping: Mapping, domain: Int, first: Int, answer: Translation) -> Bool {
+// The walker has answered for every device page of every domain that it named.
+pub spec fn was_all_covered() -> Bool {
+  any Table.domain_names returned names {
+    every domain in 0..names.size {
+      every page in 0..device_pages { was_covered(domain, page) }
+    }
+  }
+}
+
+spec fn is_answer(mapping: Mapping, domain: Int, first: Int, answer: Translation) -> Bool {
   answer.target is some(target)
     and mapping.domain == domain
     and mapping.device_page == first
@@ -32,7 +41,7 @@ pub spec fn has_every_answer(mappings: [Mapping]) -> Bool {
 }
 
 // Each page of the mapping leads where it says.
-pub spec fn is_true_of(contents: Contents, mapping: Mapping) -> Bool {
+spec fn is_true_of(contents: Contents, mapping: Mapping) -> Bool {
   every page in mapping.pages.first..mapping.pages.end {
     contents.target(mapping.domain, mapping.device_page + (page - mapping.pages.first))
       == Target { page, rights: mapping.rights }
@@ -40,7 +49,7 @@ pub spec fn is_true_of(contents: Contents, mapping: Mapping) -> Bool {
 }
 
 // If this device page leads anywhere, a mapping gives its domain that page, with the same rights.
-pub spec fn has_target_of(contents: Contents, mappings: [Mapping], domain: Int, page: Int) -> Bool {
+spec fn has_target_of(contents: Contents, mappings: [Mapping], domain: Int, page: Int) -> Bool {
   if contents.target(domain, page) is some(target) {
     any mapping in mappings {
       mapping.domain == domain
@@ -52,7 +61,31 @@ pub spec fn has_target_of(contents: Contents, mappings: [Mapping], domain: Int, 
   }
 }
 
-pub fn mappings(table: Table, domain_count: Domain, top: Page) -> List<Mapping> {
+// The mappings are just what the table holds.
+pub spec fn are_mappings_of(contents: Contents, found: [Mapping]) -> Bool {
+  (every mapping in found { is_true_of(contents, mapping) }) and every domain: Domain {
+    every page: DevicePage { has_target_of(contents, found, domain, page) }
+  }
+}
+
+pub fn mappings(table: Table) -> List<Mapping> {
+  claim if succeeds {
+    was_all_covered() and has_every_answer(result) and are_disjoint(result)
+  }
+
+  claim every contents: Contents {
+    if walker_is_true_to(contents) { succeeds and are_mappings_of(contents, result) }
+  }
+
+  // Mappings are held to this table's own physical space.
+  claim before walk(_, _, top) {
+    any Table.physical_pages returned size { size == top }
+  }
+
+  walk(table, Domain(table.domain_names().size), table.physical_pages())
+}
+
+fn walk(table: Table, domain_count: Domain, top: Page) -> List<Mapping> {
   // No device address is skipped, and no mapping is lost.
   claim if succeeds {
     every domain in 0..Int(domain_count) {

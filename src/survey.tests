@@ -21,7 +21,7 @@ test "each entry that maps memory becomes one mapping" {
   image.map(0, 1024, 8, rights: 0)
   image.map(2, device_pages - 262_144, 786_432, :block_1g)
 
-  expect mappings(Table.load(image.bytes()), 3, 1 << 20) == [
+  expect mappings(Table.load(image.bytes())) == [
     mapping(0, 0, 7, 8, :read_write),
     mapping(0, 511, 7, 8, :read_only),
     mapping(0, 512, 100, 612, :write_only),
@@ -33,27 +33,27 @@ test "a walker that maps past the top of the physical space isn't believed" {
   table = Table.load(Image(["a"]).bytes())
   target = Target { page: (1 << 20) - 511, rights: :read_only }
   Table.translate.answer_next(Translation { target, page_count: 512 })
-  expect mappings(table, 1, 1 << 20) fails WalkerFault { domain: 0, device_page: 0 }
+  expect mappings(table) fails WalkerFault { domain: 0, device_page: 0 }
 }
 
 test "a walker that answers for more than a device can address isn't believed" {
   table = Table.load(Image(["a"]).bytes())
   Table.translate.answer_next(Translation { target: none, page_count: 1 })
   Table.translate.answer_next(Translation { target: none, page_count: device_pages })
-  expect mappings(table, 1, 1 << 20) fails WalkerFault { domain: 0, device_page: 1 }
+  expect mappings(table) fails WalkerFault { domain: 0, device_page: 1 }
 }
 
 test "the mappings of a tree are the model's" (entries: trees.Entries) {
   set_time_limit(300s)
   image = trees.image_of(entries).bytes()
   model = Model.read(image) else return
-  expect mappings(Table.load(image), 3, 1 << 20) == model.mappings
+  expect mappings(Table.load(image)) == model.mappings
 }
 
 test "the queries depend on what's mapped, and not on what's absent" (entries: trees.Entries) {
   image = trees.image_of(entries).bytes()
   model = Model.read(image) else return
-  _ = mappings(Table.load(image), 3, 1 << 20)
+  _ = mappings(Table.load(image))
 
   // One for each mapping, one for any gap before it, and one for the rest of each domain.
   expect Table.translate.calls.size <= 2 * model.mappings.size + 3
@@ -70,13 +70,13 @@ test "an entry is found in every slot of a table, with or without neighbors" {
     expected.push(mapping(0, device_page, slot, slot + extent.pages, :read_write))
   }
 
-  expect mappings(Table.load(image.bytes()), 1, 1 << 20) == expected
+  expect mappings(Table.load(image.bytes())) == expected
 }
 
 test "the absent entries between scattered pages aren't asked about one by one" {
   var image = Image(["a"])
   for leaf_table in 0..8 { image.map(0, 512 * leaf_table + 100, leaf_table) }
 
-  expect mappings(Table.load(image.bytes()), 1, 1 << 20).size == 8
+  expect mappings(Table.load(image.bytes())).size == 8
   expect Table.translate.calls.size == 8 + 9  // The pages, and the gaps around them.
 }

@@ -5,10 +5,10 @@ import ./counterexamples { Access, Counterexample, is_forbidden, is_isolated }
 import ./contents { Contents, translations_are_true, walker_is_true_to }
 import ./declarations { Declaration, are_in_line_order }
 import ./findings { Findings }
-import ./pages { DevicePage, Domain, Mapping, Page, device_pages }
+import ./pages { DevicePage, Domain, Mapping, Page }
 import ./aliases { Alias, are_aliases_in, breaks_rule, is_listed }
 import ./shares { Shares }
-import ./survey { WalkerFault, has_every_answer, was_covered }
+import ./survey { WalkerFault, are_mappings_of, has_every_answer, was_all_covered }
 import ./walker { Table, Target }
 
 pub type Verdict = isolated(mapping_count: Size) | aliased(Counterexample)
@@ -63,14 +63,7 @@ pub fn verify(table: Table, shares: Shares) -> Verdict {
 
   // A table only passes if every address of every domain was covered, and all that the walker
   // mapped is isolated.
-  claim if succeeds and result is :isolated(_) {
-    any Table.domain_names returned names {
-      every domain in 0..names.size {
-        every page in 0..device_pages { was_covered(domain, page) }
-      }
-    }
-  }
-
+  claim if succeeds and result is :isolated(_) { was_all_covered() }
   claim if succeeds and result is :isolated(_) {
     any survey.mappings returned found {
       has_every_answer(found) and is_isolated(shares.declarations, found)
@@ -82,12 +75,7 @@ pub fn verify(table: Table, shares: Shares) -> Verdict {
     is_forbidden(shares.declarations, example) and was_confirmed(example)
   }
 
-  // Mappings are held to this table's own physical space.
-  claim before survey.mappings(_, _, top) {
-    any Table.physical_pages returned size { size == top }
-  }
-
-  mappings = survey.mappings(table, Domain(table.domain_names().size), table.physical_pages())
+  mappings = survey.mappings(table)
   example = counterexamples.find(mappings, shares) else return :isolated(mappings.size)
   confirm(table, example)
   :aliased(example)
@@ -155,14 +143,7 @@ pub fn audit(table: Table, shares: Shares, domain: Domain?) -> Findings {
   }
 
   // The report is about all that the walker maps, at every address of every domain.
-  claim if succeeds {
-    any Table.domain_names returned names {
-      every each in 0..names.size {
-        every page in 0..device_pages { was_covered(each, page) }
-      }
-    }
-  }
-
+  claim if succeeds { was_all_covered() }
   claim if succeeds {
     any survey.mappings returned found {
       (if domain is none { result.is_all_of(found, shares.declarations) })
@@ -188,21 +169,11 @@ pub fn audit(table: Table, shares: Shares, domain: Domain?) -> Findings {
 
   claim if succeeds and result.plain_alias is some(example) { was_confirmed(example) }
 
-  // Mappings are held to this table's own physical space.
-  claim before survey.mappings(_, _, top) {
-    any Table.physical_pages returned size { size == top }
-  }
-
-  mappings = survey.mappings(table, Domain(table.domain_names().size), table.physical_pages())
+  mappings = survey.mappings(table)
   spec surveyed = mappings
   found = match domain {
     none => Findings.of_all(mappings, shares)
     some(own) => Findings.of_domain(own, mappings, shares)
-  }
-
-  // If the walker tells the truth, what's true of the mappings is true of the table.
-  prove every contents: Contents {
-    if walker_is_true_to(contents) { are_mappings_of(contents, surveyed) }
   }
 
   prove every contents: Contents {

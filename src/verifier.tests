@@ -2,7 +2,7 @@ import ./damage
 import ./declarations { Declaration, Mode }
 import ./images { Image }
 import ./model { Model }
-import ./pages { PageRange, Rights }
+import ./pages { PageRange, Rights, device_pages }
 import ./trees
 import ./walker { Target, Translation }
 
