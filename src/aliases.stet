@@ -236,16 +236,32 @@ pub spec fn breaks_rule(
   }
 }
 
-// A page is listed for two domains just when they break the rule there, and only once. The aliases
-// are sorted, each is as long as it can be, and each shows the accesses at its first page.
-pub spec fn are_aliases_in(mappings: [Mapping], lines: [Declaration], aliases: [Alias]) -> Bool {
-  (every a: Domain {
+// With no domain, every pair is asked about.
+pub spec fn is_asked_about(domain: Domain?, a: Domain, b: Domain) -> Bool {
+  a < b and (domain is none or domain == a or domain == b)
+}
+
+// A page is listed for two domains just when they were asked about, and break the rule there.
+pub spec fn lists_every_breach(
+  domain: Domain?,
+  mappings: [Mapping],
+  lines: [Declaration],
+  aliases: [Alias],
+) -> Bool {
+  every a: Domain {
     every b: Domain {
       every page: Page {
-        is_listed(aliases, a, b, page) == (a < b and breaks_rule(mappings, lines, a, b, page))
+        is_listed(aliases, a, b, page)
+          == (is_asked_about(domain, a, b) and breaks_rule(mappings, lines, a, b, page))
       }
     }
-  })
+  }
+}
+
+// Each breach is listed, and only once. The aliases are sorted, each is as long as it can be, and
+// each shows the accesses at its first page.
+pub spec fn are_aliases_in(mappings: [Mapping], lines: [Declaration], aliases: [Alias]) -> Bool {
+  lists_every_breach(none, mappings, lines, aliases)
     and has_no_repeats(aliases)
     and are_sorted(aliases)
     and (any reach: Reach {
@@ -264,15 +280,18 @@ pub fn find_all(mappings: [Mapping], shares: Shares) -> List<Alias> {
 
   reach = Reach(mappings)
 
-  // An access can write if any address can, so the accesses break the rule if any two addresses do.
-  prove every a: Domain {
+  proof accesses_clash_where_mappings_do(mappings, shares.declarations, reach)
+  list(reach, shares)
+}
+
+// An access can write if any address can, so the accesses break the rule if any two addresses do.
+proof fn accesses_clash_where_mappings_do(mappings: [Mapping], lines: [Declaration], reach: Reach) {
+  require reach.is_of(mappings)
+  claim every a: Domain {
     every b: Domain {
       every page: Page {
-        accesses_clash(reach, shares.declarations, a, b, page)
-          == breaks_rule(mappings, shares.declarations, a, b, page)
+        accesses_clash(reach, lines, a, b, page) == breaks_rule(mappings, lines, a, b, page)
       }
     }
   }
-
-  list(reach, shares)
 }

@@ -1,88 +1,83 @@
 // Works out the report of --all, or just the part of it that concerns one domain.
-import ./counterexamples { Counterexample, is_real }
+import ./aliases { Alias, are_aliases_in, lists_every_breach }
+import ./counterexamples { is_real }
 import ./declarations { Declaration, are_in_line_order }
 import ./notes { Note, are_notes_on }
 import ./page_sets { PageSet }
 import ./pages { Domain, Mapping, are_disjoint }
 import ./reach { has_all_overlapping }
-import ./aliases { Alias, are_aliases_in }
 import ./shares { Shares }
+import ./verdicts { Verdict }
 
-// `mapping_count` is the whole table's. With a `domain`, so is `plain_alias`, which is what the
-// plain check finds. It isn't printed, but it fails the table even if there are no aliases here.
-pub data Findings {
-  domain: Domain?,
-  mapping_count: Size,
-  plain_alias: Counterexample?,
-  aliases: List<Alias>,
-  notes: List<Note>,
+// With a `domain`, the aliases and notes are only those that concern it. The verdict is always the
+// whole table's, so it can fail the table even if there are no aliases here.
+pub data Findings { domain: Domain?, verdict: Verdict, aliases: List<Alias>, notes: List<Note> }
+
+// What holds of both kinds of report: the verdict is right, and the aliases are real, and have each
+// page on which a pair of domains that was asked about breaks the rule.
+pub spec fn Findings.are_true_of(self, mappings: [Mapping], lines: [Declaration]) -> Bool {
+  @verdict.is_right_about(mappings, lines)
+    and lists_every_breach(@domain, mappings, lines, @aliases)
+    and every alias in @aliases { is_real(lines, mappings, alias.start) }
 }
-
-pub fn Findings.is_isolated(self) -> Bool { @aliases.is_empty() and @plain_alias is none }
 
 // It's the report of --all on these mappings and lines.
 pub spec fn Findings.is_all_of(self, mappings: [Mapping], lines: [Declaration]) -> Bool {
   @domain is none
-    and @mapping_count == mappings.size
-    and @plain_alias is none
+    and @verdict.is_right_about(mappings, lines)
+    and @verdict.passes() == @aliases.is_empty()
     and are_aliases_in(mappings, lines, @aliases)
-    and @aliases.is_empty() == counterexamples.is_isolated(lines, mappings)
     and are_notes_on(lines, mappings, @notes)
     and notes.are_sorted(@notes)
 }
 
-// It has the verdict of --all, and just those of its aliases and notes that concern the domain, in
-// its order.
-pub spec fn Findings.is_part_of(self, all: Findings) -> Bool {
+// It passes just when the report of --all does, and has just those of its aliases and notes that
+// concern the domain, in its order.
+spec fn Findings.is_part_of(self, all: Findings) -> Bool {
   @domain is some(own)
-    and @is_isolated() == all.is_isolated()
-    and @mapping_count == all.mapping_count
+    and @verdict.passes() == all.verdict.passes()
     and @aliases == all.aliases.filter(alias => alias.concerns(own))
     and @notes == all.notes.filter(note => note.line.domain == own or note.line.partner == own)
 }
 
-pub fn Findings.of_all(mappings: [Mapping], shares: Shares) -> Findings {
-  claim result.is_all_of(mappings, shares.declarations)
-
-  Findings {
-    domain: none,
-    mapping_count: mappings.size,
-    plain_alias: none,
-    aliases: aliases.find_all(mappings, shares),
-    notes: notes.list(shares.declarations, mappings),
+// It's the report of --domain on these mappings and lines.
+pub spec fn Findings.is_domain_part_of(self, mappings: [Mapping], lines: [Declaration]) -> Bool {
+  every all: Findings {
+    if are_in_line_order(lines) and all.is_all_of(mappings, lines) { @is_part_of(all) }
   }
 }
 
-// Of the other domains' aliases it only looks for one, however many there are.
+pub fn Findings.of_all(mappings: [Mapping], shares: Shares) -> Findings {
+  claim result.are_true_of(mappings, shares.declarations)
+  claim result.is_all_of(mappings, shares.declarations)
+
+  found = aliases.find_all(mappings, shares)
+  verdict: Verdict = match found.first() {
+    some(alias) => :aliased(alias.start)
+    none => :isolated(mappings.size)
+  }
+
+  noted = notes.list(shares.declarations, mappings)
+  Findings { domain: none, verdict, aliases: found, notes: noted }
+}
+
+// The verdict is the plain check's, so that the other domains' aliases are never listed.
 pub fn Findings.of_domain(
   domain: Domain,
   take mappings: List<Mapping>,
   shares: Shares,
 ) -> Findings {
-  claim result.domain == domain
-  claim result.is_isolated() == counterexamples.is_isolated(shares.declarations, old mappings)
-  claim every alias in result.aliases { is_real(shares.declarations, old mappings, alias.start) }
-  claim if result.plain_alias is some(example) {
-    is_real(shares.declarations, old mappings, example)
+  claim result.domain == domain and result.are_true_of(old mappings, shares.declarations)
+  claim if are_disjoint(old mappings) {
+    result.is_domain_part_of(old mappings, shares.declarations)
   }
 
-  claim every all: Findings {
-    if are_disjoint(old mappings)
-        and are_in_line_order(shares.declarations)
-        and all.is_all_of(old mappings, shares.declarations) {
-      result.is_part_of(all)
-    }
-  }
-
-  mapping_count = mappings.size
-  plain_alias = counterexamples.find(mappings, shares)
+  verdict = Verdict.of(mappings, shares)
 
   keep_overlapping(domain, edit mappings)
   lines = shares.declarations.filter(line => line.concerns(domain))
   found = aliases.find_with(domain, mappings, shares)
   noted = notes.list(lines, mappings)
-
-  prove if found.first() is some(alias) { is_real(shares.declarations, old mappings, alias.start) }
 
   prove every all: Findings {
     if are_disjoint(old mappings)
@@ -110,7 +105,7 @@ pub fn Findings.of_domain(
     )
   }
 
-  Findings { domain, mapping_count, plain_alias, aliases: found, notes: noted }
+  Findings { domain, verdict, aliases: found, notes: noted }
 }
 
 // A domain's aliases and notes only depend on who reaches the pages that it does.

@@ -6,22 +6,24 @@ test "a domain's findings are the model's for its own pairs, with the whole tabl
 ) {
   (mappings, declarations) = (by_page.mappings_of(entries), by_page.declarations_of(lines))
   shares = Shares(declarations)
-  whole = Findings {
+  listed = by_page.aliases_in(mappings, declarations)
+  expect Findings.of_all(mappings, shares) == Findings {
     domain: none,
-    mapping_count: mappings.size,
-    plain_alias: none,
-    aliases: by_page.aliases_in(mappings, declarations),
+    verdict: if listed.is_empty() { :isolated(mappings.size) } else { :aliased(listed[0].start) },
+    aliases: listed,
     notes: by_page.notes(mappings, declarations),
   }
 
-  expect Findings.of_all(mappings, shares) == whole
+  verdict: Verdict = match counterexamples.find(mappings, shares) {
+    some(example) => :aliased(example)
+    none => :isolated(mappings.size)
+  }
+
+  expect verdict.passes() == listed.is_empty()
   for domain in 0..Domain(by_page.domain_count) {
-    found = Findings.of_domain(domain, mappings, shares)
-    expect found.is_isolated() == whole.aliases.is_empty()
-    expect found == Findings {
-      ..whole,
+    expect Findings.of_domain(domain, mappings, shares) == Findings {
       domain,
-      plain_alias: counterexamples.find(mappings, shares),
+      verdict,
       aliases: by_page.aliases_with(domain, mappings, declarations),
       notes: by_page.notes_with(domain, mappings, declarations),
     }

@@ -101,12 +101,13 @@ fn print_findings(found: Findings, names: [Text], shares: Shares) {
 }
 
 spec fn has_passed() -> Bool {
-  verifier.verify returned :isolated(_) or any verifier.audit returned found { found.is_isolated() }
+  verifier.verify returned :isolated(_)
+    or any verifier.audit returned found { found.verdict.passes() }
 }
 
 spec fn has_found_alias() -> Bool {
   verifier.verify returned :aliased(_)
-    or any verifier.audit returned found { not found.is_isolated() }
+    or any verifier.audit returned found { not found.verdict.passes() }
 }
 
 spec fn were_read_from(file: cli.File, shares: Shares) -> Bool {
@@ -169,12 +170,12 @@ fn check_files(options: Options) -> u8 {
   if options.all or domain is not none {
     found = verifier.audit(table, shares, domain) catch e { fail blame_walker(e, names) }
     print_findings(found, names, shares) catch e { fail blame_output(e) }
-    return if found.is_isolated() { 0 } else { 1 }
+    return if found.verdict.passes() { 0 } else { 1 }
   }
 
   verdict = verifier.verify(table, shares) catch e { fail blame_walker(e, names) }
   io.write_stdout(report.text(verdict, names, shares)) catch e { fail blame_output(e) }
-  if verdict is :isolated(_) { 0 } else { 1 }
+  if verdict.passes() { 0 } else { 1 }
 }
 
 // The command line has one argument, which asks for help. So it names no files.

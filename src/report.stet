@@ -8,7 +8,7 @@ import ./page_sets { PageSet }
 import ./pages { Domain, Page, PageRange, Rights, page_bytes }
 import ./aliases { Alias }
 import ./shares { Shares }
-import ./verifier { Verdict }
+import ./verdicts { Verdict }
 
 pub fn address(page: Page) -> Text {
   claim result.starts_with("0x") and result[2..].parse_digits(16) == page * 0x1000
@@ -174,9 +174,9 @@ fn unused_text(line: Declaration, unused: Unused) -> Text {
 fn length(range: PageRange) -> Text { (range.end - range.first).with_noun("page", "pages") }
 
 pub fn last_line(found: Findings, names: [Text], shares: Shares) -> Text {
-  claim result.starts_with(if found.is_isolated() { "isolated: " } else { "escaping: " })
+  claim result.starts_with(if found.verdict.passes() { "isolated: " } else { "escaping: " })
 
-  if found.is_isolated() { return text(:isolated(found.mapping_count), names, shares) }
+  if found.verdict.passes() { return text(found.verdict, names, shares) }
 
   escaping =
     PageSet.of(found.aliases.map(alias => PageRange { first: alias.start.page, end: alias.end }))

@@ -1,17 +1,16 @@
 // Runs the whole check on a loaded table, and has the walker confirm any alias that it finds.
 part escapes
 
-import ./counterexamples { Access, Counterexample, is_forbidden, is_isolated }
+import ./aliases { breaks_rule, is_asked_about, is_listed }
 import ./contents { Contents, translations_are_true, walker_is_true_to }
-import ./declarations { Declaration, are_in_line_order }
+import ./counterexamples { Access, Counterexample }
+import ./declarations { Declaration }
 import ./findings { Findings }
 import ./pages { DevicePage, Domain, Mapping, Page }
-import ./aliases { Alias, are_aliases_in, breaks_rule, is_listed }
 import ./shares { Shares }
 import ./survey { WalkerFault, are_mappings_of, has_every_answer, was_all_covered }
+import ./verdicts { Verdict }
 import ./walker { Table, Target }
-
-pub type Verdict = isolated(mapping_count: Size) | aliased(Counterexample)
 
 // The walker was asked about this very address, and gave this page and these rights.
 spec fn was_translated(access: Access, page: Page) -> Bool {
@@ -45,40 +44,43 @@ spec fn is_escape(
       or contents.escapes(declarations, b.domain, b.device_page, a.domain, a.device_page))
 }
 
+// It's the verdict that a look at every pair of device pages would give.
+spec fn is_true_verdict(contents: Contents, declarations: [Declaration], verdict: Verdict) -> Bool {
+  match verdict {
+    :isolated(_) => contents.is_isolated(declarations)
+    :aliased(example) => is_escape(contents, declarations, example)
+  }
+}
+
+// It's right about what the walker said of every address of every domain. A pass overlooks none of
+// the walker's answers, and a counterexample has been confirmed.
+spec fn follows_from_answers(declarations: [Declaration], verdict: Verdict) -> Bool {
+  was_all_covered() and any survey.mappings returned found {
+    verdict.is_right_about(found, declarations) and match verdict {
+      :isolated(_) => has_every_answer(found)
+      :aliased(example) => was_confirmed(example)
+    }
+  }
+}
+
+// The plain check.
 pub fn verify(table: Table, shares: Shares) -> Verdict {
-  // There's always a verdict, unless the walker says something false.
+  // If the walker tells the truth, there's always a verdict, and it's the true one.
   claim every contents: Contents {
-    if walker_is_true_to(contents) { succeeds }
-  }
-
-  // The verdict is the one that a look at every pair of device pages would give.
-  claim every contents: Contents {
-    if succeeds and walker_is_true_to(contents) {
-      match result {
-        :isolated(_) => contents.is_isolated(shares.declarations)
-        :aliased(example) => is_escape(contents, shares.declarations, example)
-      }
+    if walker_is_true_to(contents) {
+      succeeds and is_true_verdict(contents, shares.declarations, result)
     }
   }
 
-  // A table only passes if every address of every domain was covered, and all that the walker
-  // mapped is isolated.
-  claim if succeeds and result is :isolated(_) { was_all_covered() }
-  claim if succeeds and result is :isolated(_) {
-    any survey.mappings returned found {
-      has_every_answer(found) and is_isolated(shares.declarations, found)
-    }
-  }
-
-  // A reported alias is real.
-  claim if succeeds and result is :aliased(example) {
-    is_forbidden(shares.declarations, example) and was_confirmed(example)
-  }
+  // Whatever the walker says, the verdict follows from that.
+  claim if succeeds { follows_from_answers(shares.declarations, result) }
 
   mappings = survey.mappings(table)
-  example = counterexamples.find(mappings, shares) else return :isolated(mappings.size)
-  confirm(table, example)
-  :aliased(example)
+  verdict = Verdict.of(mappings, shares)
+  proof right_verdict_is_true(mappings, shares.declarations, verdict)
+
+  if verdict is :aliased(example) { confirm(table, example) }
+  verdict
 }
 
 // Some device page of `a` and some device page of `b` lead to this page, and `a` hasn't allowed
@@ -99,75 +101,52 @@ spec fn escapes_at(
   }
 }
 
+// Each alias starts with an escape, and they have just the pages that a look at every pair of
+// device pages would find, for the pairs of domains that were asked about.
 spec fn lists_what_escapes(
   contents: Contents,
   declarations: [Declaration],
-  found: [Alias],
+  found: Findings,
 ) -> Bool {
-  every a: Domain {
-    every b: Domain {
-      every page: Page {
-        is_listed(found, a, b, page)
-          == (a < b
-            and (escapes_at(contents, declarations, a, b, page)
-              or escapes_at(contents, declarations, b, a, page)))
+  (every alias in found.aliases { is_escape(contents, declarations, alias.start) })
+    and every a: Domain {
+      every b: Domain {
+        every page: Page {
+          is_listed(found.aliases, a, b, page)
+            == (is_asked_about(found.domain, a, b)
+              and (escapes_at(contents, declarations, a, b, page)
+                or escapes_at(contents, declarations, b, a, page)))
+        }
       }
     }
-  }
 }
 
+// The check for --all, or with a domain, for --domain.
 pub fn audit(table: Table, shares: Shares, domain: Domain?) -> Findings {
-  // There's always a report, unless the walker says something false.
+  // If the walker tells the truth, there's always a report, and its verdict and aliases are true.
   claim every contents: Contents {
-    if walker_is_true_to(contents) { succeeds }
-  }
-
-  // The table passes just when a look at every pair of device pages would pass it, as in `verify`.
-  claim every contents: Contents {
-    if succeeds and walker_is_true_to(contents) {
-      (if result.is_isolated() { contents.is_isolated(shares.declarations) })
-        and (every alias in result.aliases {
-          is_escape(contents, shares.declarations, alias.start)
-        })
-        and if result.plain_alias is some(example) {
-          is_escape(contents, shares.declarations, example)
-        }
+    if walker_is_true_to(contents) {
+      succeeds
+        and is_true_verdict(contents, shares.declarations, result.verdict)
+        and lists_what_escapes(contents, shares.declarations, result)
     }
   }
 
-  // Such a look would find just the pages that are listed, for just those pairs of domains.
-  claim every contents: Contents {
-    if succeeds and domain is none and walker_is_true_to(contents) {
-      lists_what_escapes(contents, shares.declarations, result.aliases)
-    }
-  }
-
-  // The report is about all that the walker maps, at every address of every domain.
-  claim if succeeds { was_all_covered() }
-  claim if succeeds {
-    any survey.mappings returned found {
-      (if domain is none { result.is_all_of(found, shares.declarations) })
-        and result.is_isolated() == is_isolated(shares.declarations, found)
-        and (if result.is_isolated() { has_every_answer(found) })
-    }
-  }
-
-  // With a domain, it's just that domain's part of the report on the same mappings without one.
-  claim if succeeds { result.domain == domain }
-  claim if succeeds and domain is not none and are_in_line_order(shares.declarations) {
-    any survey.mappings returned found {
-      every all: Findings {
-        if all.is_all_of(found, shares.declarations) { result.is_part_of(all) }
-      }
-    }
-  }
-
-  // The walker confirmed both addresses of every alias.
+  // Whatever the walker says, the verdict follows from that, and it has confirmed every alias.
+  claim if succeeds { follows_from_answers(shares.declarations, result.verdict) }
   claim if succeeds {
     every alias in result.aliases { was_confirmed(alias.start) }
   }
 
-  claim if succeeds and result.plain_alias is some(example) { was_confirmed(example) }
+  // It's the report that was asked for, on all that the walker maps.
+  claim if succeeds {
+    result.domain == domain and any survey.mappings returned found {
+      match domain {
+        none => result.is_all_of(found, shares.declarations)
+        some(_) => result.is_domain_part_of(found, shares.declarations)
+      }
+    }
+  }
 
   mappings = survey.mappings(table)
   spec surveyed = mappings
@@ -176,20 +155,8 @@ pub fn audit(table: Table, shares: Shares, domain: Domain?) -> Findings {
     some(own) => Findings.of_domain(own, mappings, shares)
   }
 
-  prove every contents: Contents {
-    if domain is none and are_mappings_of(contents, surveyed) {
-      lists_what_escapes(contents, shares.declarations, found.aliases)
-        and (if found.aliases.is_empty() { contents.is_isolated(shares.declarations) })
-    }
-  } by {
-    aliases_are_what_escapes(contents, surveyed, shares.declarations, found.aliases)
-  }
-
-  prove every contents: Contents {
-    if are_mappings_of(contents, surveyed) and is_isolated(shares.declarations, surveyed) {
-      contents.is_isolated(shares.declarations)
-    }
-  }
+  proof right_verdict_is_true(surveyed, shares.declarations, found.verdict)
+  proof aliases_are_what_escapes(surveyed, shares.declarations, found)
 
   for at, alias in found.aliases {
     invariant every done in found.aliases[..at] { was_confirmed(done.start) }
@@ -197,7 +164,7 @@ pub fn audit(table: Table, shares: Shares, domain: Domain?) -> Findings {
     confirm(table, alias.start)
   }
 
-  if found.plain_alias is some(example) { confirm(table, example) }
+  if found.verdict is :aliased(example) { confirm(table, example) }
   found
 }
 
