@@ -110,13 +110,30 @@ pub fn list(reach: Reach, shares: Shares) -> List<Alias> {
 
       later = stretches[k]
       if later.pages.first >= earlier.pages.end { break }
-      (a, b) = if earlier.domain < later.domain { (earlier, later) } else { (later, earlier) }
-      aliases.append(between(a, b, reach, shares))
+      aliases.append(between(earlier, later, reach, shares))
     }
   }
 
-  aliases.sort_by(alias => (alias.start.page, alias.start.first.domain, alias.start.second.domain))
+  // Each page on which two domains clash is in a stretch of each, and those two were compared.
+  prove every a: Domain {
+    every b: Domain {
+      every page: Page {
+        if a < b and accesses_clash(reach, shares.declarations, a, b, page) {
+          is_listed(aliases, a, b, page)
+        }
+      }
+    }
+  } by {
+    prove any_covers(stretches, a, page)
+    prove any_covers(stretches, b, page)
+  }
+
+  sort(edit aliases)
   aliases
+}
+
+fn sort(edit aliases: List<Alias>) {
+  aliases.sort_by(alias => (alias.start.page, alias.start.first.domain, alias.start.second.domain))
 }
 
 // The aliases are those of each pair of stretches that comes before the pair at `at` and `k`.
@@ -167,9 +184,17 @@ spec fn are_shared_or_listed(
   }
 }
 
+// An alias's first domain is the earlier in the image, whichever stretch is given first.
+fn between(a: Stretch, b: Stretch, reach: Reach, shares: Shares) -> List<Alias> {
+  proved require a.domain != b.domain, reach.has_stretch(a), reach.has_stretch(b)
+
+  (first, second) = if a.domain < b.domain { (a, b) } else { (b, a) }
+  between_ordered(first, second, reach, shares)
+}
+
 // The rights are the same all through two stretches, so only a declared mode can cut an alias
 // short.
-fn between(a: Stretch, b: Stretch, reach: Reach, shares: Shares) -> List<Alias> {
+fn between_ordered(a: Stretch, b: Stretch, reach: Reach, shares: Shares) -> List<Alias> {
   proved require a.domain < b.domain, reach.has_stretch(a), reach.has_stretch(b)
   claim every alias in result {
     is_whole_alias(reach, shares.declarations, alias) and lies_in(alias, a, b)
