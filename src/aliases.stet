@@ -3,10 +3,8 @@ part domain_aliases
 
 import ./counterexamples { Counterexample, is_forbidden, is_isolated, is_real, needed_mode }
 import ./declarations { Declaration }
-import ./pages { Domain, Mapping, Page, PageRange, are_disjoint }
-import ./reach {
-  Reach, Stretch, any_covers, has_all_overlapping, is_access, overlapping_mappings_agree,
-}
+import ./pages { Domain, Mapping, Page, PageRange }
+import ./reach { Reach, Stretch, any_covers, is_access }
 import ./scan { is_shared }
 import ./shares { Shares, has_same_mode }
 
@@ -45,13 +43,18 @@ spec fn has_same_modes(lines: [Declaration], a: Domain, b: Domain, page: Int, ot
 }
 
 // On this page, both domains have the rights and the modes that they have on the example's.
-spec fn is_like(reach: Reach, lines: [Declaration], example: Counterexample, page: Int) -> Bool {
+pub spec fn is_like(
+  reach: Reach,
+  lines: [Declaration],
+  example: Counterexample,
+  page: Int,
+) -> Bool {
   reach.gives(example.first.domain, page, example.first.rights)
     and reach.gives(example.second.domain, page, example.second.rights)
     and has_same_modes(lines, example.first.domain, example.second.domain, example.page, page)
 }
 
-spec fn is_whole_alias(reach: Reach, lines: [Declaration], alias: Alias) -> Bool {
+pub spec fn is_whole_alias(reach: Reach, lines: [Declaration], alias: Alias) -> Bool {
   example = alias.start
   example.first.domain < example.second.domain
     and reach.access(example.first.domain, example.page) == example.first
@@ -75,11 +78,11 @@ pub spec fn has_no_repeats(aliases: [Alias]) -> Bool {
   }
 }
 
-spec fn place(alias: Alias) -> (Int, Int, Int) {
+pub spec fn place(alias: Alias) -> (Int, Int, Int) {
   (alias.start.page, alias.start.first.domain, alias.start.second.domain)
 }
 
-spec fn are_sorted(aliases: [Alias]) -> Bool {
+pub spec fn are_sorted(aliases: [Alias]) -> Bool {
   every at in 1..aliases.size { place(aliases[at - 1]) <= place(aliases[at]) }
 }
 
@@ -310,7 +313,11 @@ pub fn find_all(mappings: [Mapping], shares: Shares) -> List<Alias> {
 }
 
 // An access can write if any address can, so the accesses break the rule if any two addresses do.
-proof fn accesses_clash_where_mappings_do(mappings: [Mapping], lines: [Declaration], reach: Reach) {
+pub proof fn accesses_clash_where_mappings_do(
+  mappings: [Mapping],
+  lines: [Declaration],
+  reach: Reach,
+) {
   require reach.is_of(mappings)
   claim every a: Domain {
     every b: Domain {

@@ -3,7 +3,7 @@ part of aliases
 
 // Each is a whole alias, and they have each page on which this domain and another break the rule,
 // once and in order.
-spec fn are_reach_aliases_with(
+pub spec fn lists_clashes_with(
   domain: Domain,
   reach: Reach,
   lines: [Declaration],
@@ -32,7 +32,7 @@ pub spec fn are_aliases_with(
   aliases: [Alias],
 ) -> Bool {
   any reach: Reach {
-    reach.is_of(mappings) and are_reach_aliases_with(domain, reach, lines, aliases)
+    reach.is_of(mappings) and lists_clashes_with(domain, reach, lines, aliases)
   }
 }
 
@@ -47,7 +47,7 @@ pub fn find_with(domain: Domain, mappings: [Mapping], shares: Shares) -> List<Al
 }
 
 fn list_with(domain: Domain, reach: Reach, shares: Shares) -> List<Alias> {
-  claim are_reach_aliases_with(domain, reach, shares.declarations, result)
+  claim lists_clashes_with(domain, reach, shares.declarations, result)
 
   stretches = reach.stretches()
   own = stretches.filter(stretch => stretch.domain == domain)
@@ -146,120 +146,4 @@ fn against(
   }
 
   aliases
-}
-
-// A domain's aliases among the mappings that overlap its own are its part of all the aliases.
-pub proof fn domain_gets_its_aliases(
-  domain: Domain,
-  lines: [Declaration],
-  mappings: [Mapping],
-  all: [Alias],
-  kept: [Mapping],
-  found: [Alias],
-) {
-  require are_disjoint(mappings), has_all_overlapping(kept, domain, mappings)
-  require are_aliases_in(mappings, lines, all), are_aliases_with(domain, kept, lines, found)
-  claim found == all.filter(alias => alias.concerns(domain))
-
-  wanted = all.filter(alias => alias.concerns(domain))
-  prove every whole: Reach {
-    every partial: Reach {
-      if whole.is_of(mappings)
-          and (every alias in all { is_whole_alias(whole, lines, alias) })
-          and partial.is_of(kept)
-          and are_reach_aliases_with(domain, partial, lines, found) {
-        found == wanted
-      }
-    }
-  } by {
-    overlapping_mappings_agree(domain, mappings, whole, kept, partial)
-    filter_has_aliases_with(domain, lines, mappings, whole, all)
-    agreeing_reach_has_same_aliases(domain, lines, whole, partial, found)
-    aliases_with_are_unique(domain, lines, whole, found, wanted)
-  }
-}
-
-proof fn filter_has_aliases_with(
-  domain: Domain,
-  lines: [Declaration],
-  mappings: [Mapping],
-  reach: Reach,
-  all: [Alias],
-) {
-  require are_aliases_in(mappings, lines, all), reach.is_of(mappings)
-  require every alias in all { is_whole_alias(reach, lines, alias) }
-  claim are_reach_aliases_with(domain, reach, lines, all.filter(alias => alias.concerns(domain)))
-
-  accesses_clash_where_mappings_do(mappings, lines, reach)
-  sorted_aliases_ascend(all)
-  prove has_no_repeats(all.filter(alias => alias.concerns(domain)))
-}
-
-proof fn agreeing_reach_has_same_aliases(
-  domain: Domain,
-  lines: [Declaration],
-  whole: Reach,
-  partial: Reach,
-  found: [Alias],
-) {
-  require whole.agrees_with(partial, domain), are_reach_aliases_with(domain, partial, lines, found)
-  claim are_reach_aliases_with(domain, whole, lines, found)
-
-  prove every alias in found {
-    every page: Int {
-      is_like(whole, lines, alias.start, page) == is_like(partial, lines, alias.start, page)
-    }
-  }
-}
-
-proof fn aliases_with_are_unique(
-  domain: Domain,
-  lines: [Declaration],
-  reach: Reach,
-  a: [Alias],
-  b: [Alias],
-) {
-  require are_reach_aliases_with(domain, reach, lines, a),
-    are_reach_aliases_with(domain, reach, lines, b)
-  claim a == b
-
-  // They have the same aliases, and there's only one way to sort those.
-  prove every alias in a { b.has(alias) } by {
-    has_each_whole_alias(domain, lines, reach, b, alias)
-  }
-
-  prove every alias in b { a.has(alias) } by {
-    has_each_whole_alias(domain, lines, reach, a, alias)
-  }
-
-  sorted_aliases_ascend(a)
-  sorted_aliases_ascend(b)
-  same_members_sorted(a, b, (x, y) => place(x) < place(y))
-}
-
-proof fn has_each_whole_alias(
-  domain: Domain,
-  lines: [Declaration],
-  reach: Reach,
-  aliases: [Alias],
-  alias: Alias,
-) {
-  require are_reach_aliases_with(domain, reach, lines, aliases),
-    alias.concerns(domain),
-    is_whole_alias(reach, lines, alias)
-  claim aliases.has(alias)
-
-  Counterexample { page, first, second } = alias.start
-  prove every other in aliases {
-    if other.lists(first.domain, second.domain, page) { other == alias }
-  } by {
-    prove every each: Int {
-      is_like(reach, lines, other.start, each) == is_like(reach, lines, alias.start, each)
-    }
-  }
-}
-
-proof fn sorted_aliases_ascend(aliases: [Alias]) {
-  require are_sorted(aliases), has_no_repeats(aliases)
-  claim aliases.strictly_sorted((x, y) => place(x) < place(y))
 }

@@ -1,11 +1,12 @@
 // Works out the report of --all, or just the part of it that concerns one domain.
+part lemmas/one_domain
+
 import ./aliases { Alias, are_aliases_in, lists_every_breach }
-import ./counterexamples { is_real }
+import ./counterexamples { is_real, reaches }
 import ./declarations { Declaration, are_in_line_order }
 import ./notes { Note, are_notes_on }
 import ./page_sets { PageSet }
-import ./pages { Domain, Mapping, are_disjoint }
-import ./reach { has_all_overlapping }
+import ./pages { Domain, Mapping, Page, are_disjoint }
 import ./shares { Shares }
 import ./verdicts { Verdict }
 
@@ -79,33 +80,18 @@ pub fn Findings.of_domain(
   found = aliases.find_with(domain, mappings, shares)
   noted = notes.list(lines, mappings)
 
-  prove every all: Findings {
-    if are_disjoint(old mappings)
-        and are_in_line_order(shares.declarations)
-        and all.is_all_of(old mappings, shares.declarations) {
-      found == all.aliases.filter(alias => alias.concerns(domain))
-        and noted == all.notes.filter(note => note.line.concerns(domain))
-    }
-  } by {
-    aliases.domain_gets_its_aliases(
-      domain,
-      shares.declarations,
-      old mappings,
-      all.aliases,
-      mappings,
-      found,
-    )
-    notes.domain_gets_its_notes(
-      domain,
-      shares.declarations,
-      old mappings,
-      all.notes,
-      mappings,
-      noted,
-    )
-  }
+  proof domain_gets_its_part(domain, shares.declarations, old mappings, mappings, found, noted)
 
   Findings { domain, verdict, aliases: found, notes: noted }
+}
+
+// `kept` is a part of the mappings, and lacks none that has a page which the domain reaches.
+spec fn has_all_overlapping(kept: [Mapping], domain: Domain, mappings: [Mapping]) -> Bool {
+  (every mapping in kept { mappings.has(mapping) }) and every mapping in mappings {
+    every page: Page {
+      if mapping.pages.has(page) and reaches(mappings, domain, page) { kept.has(mapping) }
+    }
+  }
 }
 
 // A domain's aliases and notes only depend on who reaches the pages that it does.

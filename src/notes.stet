@@ -1,11 +1,8 @@
 // Finds the lines of the shares that allow more than the table needs.
-part domain_notes
-
 import ./counterexamples { is_isolated, reaches, writes }
 import ./declarations { Declaration, Mode, are_in_line_order, mode_allowing }
 import ./page_sets { CountedSet, PageSet, any_has, are_apart }
 import ./pages { Domain, Mapping, Page, PageRange }
-import ./reach { has_all_overlapping }
 import ./shares
 
 const max_listed_runs = 8
@@ -21,13 +18,13 @@ spec fn Note.drops(self, page: Int) -> Bool {
   @unused is some(unused) and any_has(unused.runs, page)
 }
 
-spec fn is_used(mappings: [Mapping], line: Declaration, page: Int) -> Bool {
+pub spec fn is_used(mappings: [Mapping], line: Declaration, page: Int) -> Bool {
   line.pages.has(page)
     and reaches(mappings, line.domain, page)
     and reaches(mappings, line.partner, page)
 }
 
-spec fn writes_used_page(mappings: [Mapping], line: Declaration, writer: Domain) -> Bool {
+pub spec fn writes_used_page(mappings: [Mapping], line: Declaration, writer: Domain) -> Bool {
   any page: Page {
     is_used(mappings, line, page) and writes(mappings, writer, page)
   }
@@ -57,7 +54,11 @@ spec fn is_unused_run(run: PageRange, mappings: [Mapping], line: Declaration) ->
 }
 
 // They're in order, and only leave out an unused page if eight runs come before it.
-spec fn are_lowest_unused_runs(runs: [PageRange], mappings: [Mapping], line: Declaration) -> Bool {
+pub spec fn are_lowest_unused_runs(
+  runs: [PageRange],
+  mappings: [Mapping],
+  line: Declaration,
+) -> Bool {
   runs.size <= 8
     and are_apart(runs)
     and (every run in runs { is_unused_run(run, mappings, line) })
@@ -68,7 +69,7 @@ spec fn are_lowest_unused_runs(runs: [PageRange], mappings: [Mapping], line: Dec
     }
 }
 
-spec fn is_right(note: Note, mappings: [Mapping]) -> Bool {
+pub spec fn is_right(note: Note, mappings: [Mapping]) -> Bool {
   line = note.line
   (note.unused is none) == is_fully_used(mappings, line)
     and (if note.unused is some(Unused { count, runs }) {
@@ -89,13 +90,13 @@ pub spec fn are_notes_on(declarations: [Declaration], mappings: [Mapping], notes
     and every line in declarations { is_noted_if_needed(line, mappings, notes) }
 }
 
-spec fn is_note_on(note: Note, declarations: [Declaration], mappings: [Mapping]) -> Bool {
+pub spec fn is_note_on(note: Note, declarations: [Declaration], mappings: [Mapping]) -> Bool {
   declarations.has(note.line)
     and is_right(note, mappings)
     and (note.unused is not none or note.narrower is not none)
 }
 
-spec fn has_one_per_line(notes: [Note]) -> Bool {
+pub spec fn has_one_per_line(notes: [Note]) -> Bool {
   every i, a in notes {
     every j, b in notes { i == j or a.line.line_number != b.line.line_number }
   }
