@@ -1,5 +1,6 @@
-// Lists every alias, for --all.
-part domain_aliases
+// Lists the aliases of a whole table, or of one domain. It first says what a right list is, and the
+// code that makes one starts at `find_all`.
+part lemmas/alias_lists
 
 import ./counterexamples { Counterexample, is_forbidden, is_isolated, is_real, needed_mode }
 import ./declarations { Declaration }
@@ -86,164 +87,6 @@ pub spec fn are_sorted(aliases: [Alias]) -> Bool {
   every at in 1..aliases.size { place(aliases[at - 1]) <= place(aliases[at]) }
 }
 
-// The aliases are in order of their first pages, and then of their domains.
-pub fn list(reach: Reach, shares: Shares) -> List<Alias> {
-  claim every alias in result { is_whole_alias(reach, shares.declarations, alias) }
-  claim every a: Domain {
-    every b: Domain {
-      every page: Page {
-        if a < b and accesses_clash(reach, shares.declarations, a, b, page) {
-          is_listed(result, a, b, page)
-        }
-      }
-    }
-  }
-
-  claim has_no_repeats(result)
-  claim are_sorted(result)
-
-  stretches = reach.stretches()
-  var aliases = List<Alias>()
-  for at, earlier in stretches {
-    invariant are_aliases_up_to(at, at + 1, stretches, reach, shares.declarations, aliases)
-
-    // Those that start inside this one are all of other domains, so each comparison is needed.
-    for k in at + 1..stretches.size {
-      invariant are_aliases_up_to(at, k, stretches, reach, shares.declarations, aliases)
-
-      later = stretches[k]
-      if later.pages.first >= earlier.pages.end { break }
-      aliases.append(between(earlier, later, reach, shares))
-    }
-  }
-
-  // Each page on which two domains clash is in a stretch of each, and those two were compared.
-  prove every a: Domain {
-    every b: Domain {
-      every page: Page {
-        if a < b and accesses_clash(reach, shares.declarations, a, b, page) {
-          is_listed(aliases, a, b, page)
-        }
-      }
-    }
-  } by {
-    prove any_covers(stretches, a, page)
-    prove any_covers(stretches, b, page)
-  }
-
-  sort(edit aliases)
-  aliases
-}
-
-fn sort(edit aliases: List<Alias>) {
-  aliases.sort_by(alias => (alias.start.page, alias.start.first.domain, alias.start.second.domain))
-}
-
-// The aliases are those of each pair of stretches that comes before the pair at `at` and `k`.
-spec fn are_aliases_up_to(
-  at: Int,
-  k: Int,
-  stretches: [Stretch],
-  reach: Reach,
-  lines: [Declaration],
-  aliases: [Alias],
-) -> Bool {
-  has_no_repeats(aliases)
-    and (every alias in aliases { is_whole_alias(reach, lines, alias) })
-    and (every i, a in stretches {
-      every j, b in stretches {
-        if i < j and (i < at or (i == at and j < k)) { are_shared_or_listed(a, b, lines, aliases) }
-      }
-    })
-    and every alias in aliases {
-      any i, a in stretches {
-        any j, b in stretches {
-          i < j and (i < at or (i == at and j < k)) and lies_in(alias, a, b)
-        }
-      }
-    }
-}
-
-// The alias is of these two stretches' domains, and both have all of its pages.
-spec fn lies_in(alias: Alias, a: Stretch, b: Stretch) -> Bool {
-  alias.start.first.domain == min(a.domain, b.domain)
-    and alias.start.second.domain == max(a.domain, b.domain)
-    and max(a.pages.first, b.pages.first) <= alias.start.page
-    and alias.end <= min(a.pages.end, b.pages.end)
-}
-
-// Each page of both stretches is either shared or listed.
-spec fn are_shared_or_listed(
-  a: Stretch,
-  b: Stretch,
-  lines: [Declaration],
-  aliases: [Alias],
-) -> Bool {
-  every page: Page {
-    if a.pages.has(page) and b.pages.has(page) {
-      is_shared(lines, a.domain, b.domain, needed_mode(a.rights, b.rights), page)
-        or is_listed(aliases, min(a.domain, b.domain), max(a.domain, b.domain), page)
-    }
-  }
-}
-
-// An alias's first domain is the earlier in the image, whichever stretch is given first.
-fn between(a: Stretch, b: Stretch, reach: Reach, shares: Shares) -> List<Alias> {
-  proved require a.domain != b.domain, reach.has_stretch(a), reach.has_stretch(b)
-
-  (first, second) = if a.domain < b.domain { (a, b) } else { (b, a) }
-  between_ordered(first, second, reach, shares)
-}
-
-// The rights are the same all through two stretches, so only a declared mode can cut an alias
-// short.
-fn between_ordered(a: Stretch, b: Stretch, reach: Reach, shares: Shares) -> List<Alias> {
-  proved require a.domain < b.domain, reach.has_stretch(a), reach.has_stretch(b)
-  claim every alias in result {
-    is_whole_alias(reach, shares.declarations, alias) and lies_in(alias, a, b)
-  }
-
-  claim are_shared_or_listed(a, b, shares.declarations, result)
-  claim are_shared_or_listed(b, a, shares.declarations, result)
-  claim has_no_repeats(result)
-
-  mode = needed_mode(a.rights, b.rights)
-  end = min(a.pages.end, b.pages.end)
-  var aliases = List<Alias>(), next = max(a.pages.first, b.pages.first)
-  while next < end {
-    invariant next >= max(a.pages.first, b.pages.first)
-    invariant every alias in aliases {
-      is_whole_alias(reach, shares.declarations, alias)
-        and lies_in(alias, a, b)
-        and alias.end <= next
-    }
-
-    invariant has_no_repeats(aliases)
-    invariant every page in max(a.pages.first, b.pages.first)..next {
-      is_shared(shares.declarations, a.domain, b.domain, mode, page)
-        or is_listed(aliases, a.domain, b.domain, page)
-    }
-
-    invariant next == max(a.pages.first, b.pages.first)
-      or next == end
-      or not has_same_modes(shares.declarations, a.domain, b.domain, next, next - 1)
-
-    rest = PageRange { first: next, end }
-    page = scan.first_unshared(shares, a.domain, b.domain, mode, rest) else break
-    first = reach.access(a.domain, page) else panic("a domain reaches all of its stretch")
-    second = reach.access(b.domain, page) else panic("a domain reaches all of its stretch")
-    mode_change = min(
-      shares.next_mode_change(a.domain, b.domain, page),
-      shares.next_mode_change(b.domain, a.domain, page),
-    )
-
-    next = min(end, mode_change)
-    aliases.push(Alias { start: Counterexample { page, first, second }, end: next })
-  }
-
-  aliases
-}
-
 // Some mapping of each domain has the page, and the two break the rule there. It doesn't matter
 // whether those are the domains' accesses.
 pub spec fn breaks_rule(
@@ -302,6 +145,42 @@ pub spec fn are_aliases_in(mappings: [Mapping], lines: [Declaration], aliases: [
     }
 }
 
+// Each is a whole alias, and they have each page on which this domain and another break the rule,
+// once and in order.
+pub spec fn lists_clashes_with(
+  domain: Domain,
+  reach: Reach,
+  lines: [Declaration],
+  aliases: [Alias],
+) -> Bool {
+  (every alias in aliases {
+    alias.concerns(domain) and is_whole_alias(reach, lines, alias)
+  })
+    and (every a: Domain {
+      every b: Domain {
+        every page: Page {
+          if is_asked_about(domain, a, b) and accesses_clash(reach, lines, a, b, page) {
+            is_listed(aliases, a, b, page)
+          }
+        }
+      }
+    })
+    and has_no_repeats(aliases)
+    and are_sorted(aliases)
+}
+
+pub spec fn are_aliases_with(
+  domain: Domain,
+  mappings: [Mapping],
+  lines: [Declaration],
+  aliases: [Alias],
+) -> Bool {
+  any reach: Reach {
+    reach.is_of(mappings) and lists_clashes_with(domain, reach, lines, aliases)
+  }
+}
+
+// Every alias, for --all.
 pub fn find_all(mappings: [Mapping], shares: Shares) -> List<Alias> {
   claim are_aliases_in(mappings, shares.declarations, result)
   claim result.is_empty() == is_isolated(shares.declarations, mappings)
@@ -312,18 +191,218 @@ pub fn find_all(mappings: [Mapping], shares: Shares) -> List<Alias> {
   list(reach, shares)
 }
 
-// An access can write if any address can, so the accesses break the rule if any two addresses do.
-pub proof fn accesses_clash_where_mappings_do(
-  mappings: [Mapping],
-  lines: [Declaration],
-  reach: Reach,
-) {
-  require reach.is_of(mappings)
+fn list(reach: Reach, shares: Shares) -> List<Alias> {
+  claim every alias in result { is_whole_alias(reach, shares.declarations, alias) }
   claim every a: Domain {
     every b: Domain {
       every page: Page {
-        accesses_clash(reach, lines, a, b, page) == breaks_rule(mappings, lines, a, b, page)
+        if a < b and accesses_clash(reach, shares.declarations, a, b, page) {
+          is_listed(result, a, b, page)
+        }
       }
     }
   }
+
+  claim has_no_repeats(result)
+  claim are_sorted(result)
+
+  stretches = reach.stretches()
+  var aliases = List<Alias>()
+  for at, earlier in stretches {
+    invariant are_aliases_up_to(at, at + 1, stretches, reach, shares.declarations, aliases)
+
+    // Those that start inside this one are all of other domains, so each comparison is needed.
+    for k in at + 1..stretches.size {
+      invariant are_aliases_up_to(at, k, stretches, reach, shares.declarations, aliases)
+
+      later = stretches[k]
+      if later.pages.first >= earlier.pages.end { break }
+      aliases.append(between(earlier, later, reach, shares))
+    }
+  }
+
+  // Each page on which two domains clash is in a stretch of each, and those two were compared.
+  prove every a: Domain {
+    every b: Domain {
+      every page: Page {
+        if a < b and accesses_clash(reach, shares.declarations, a, b, page) {
+          is_listed(aliases, a, b, page)
+        }
+      }
+    }
+  } by {
+    prove any_covers(stretches, a, page)
+    prove any_covers(stretches, b, page)
+  }
+
+  sort(edit aliases)
+  aliases
+}
+
+// The aliases that one domain is in, for --domain. It never compares the others with each other.
+pub fn find_with(domain: Domain, mappings: [Mapping], shares: Shares) -> List<Alias> {
+  claim are_aliases_with(domain, mappings, shares.declarations, result)
+  claim every alias in result { is_real(shares.declarations, mappings, alias.start) }
+  claim lists_every_breach(domain, mappings, shares.declarations, result)
+
+  reach = Reach(mappings)
+  proof accesses_clash_where_mappings_do(mappings, shares.declarations, reach)
+  list_with(domain, reach, shares)
+}
+
+fn list_with(domain: Domain, reach: Reach, shares: Shares) -> List<Alias> {
+  claim lists_clashes_with(domain, reach, shares.declarations, result)
+
+  stretches = reach.stretches()
+  own = stretches.filter(stretch => stretch.domain == domain)
+  prove are_stretches_in_order(own, domain, reach)
+
+  var aliases = List<Alias>()
+  for at, other in stretches {
+    invariant has_no_repeats(aliases)
+    invariant every alias in aliases {
+      alias.concerns(domain) and is_whole_alias(reach, shares.declarations, alias)
+    }
+
+    invariant every alias in aliases {
+      any i, done in stretches {
+        i < at and any mine in own { lies_in(alias, mine, done) }
+      }
+    }
+
+    invariant every i, done in stretches {
+      every mine in own {
+        if i < at and done.domain != domain {
+          are_shared_or_listed(mine, done, shares.declarations, aliases)
+        }
+      }
+    }
+
+    if other.domain != domain { aliases.append(against(other, domain, own, reach, shares)) }
+  }
+
+  // Each page on which two domains clash is in a stretch of each, and those two were compared.
+  prove every partner: Domain {
+    every page: Page {
+      if partner != domain
+          and accesses_clash(
+            reach,
+            shares.declarations,
+            min(domain, partner),
+            max(domain, partner),
+            page,
+          ) {
+        is_listed(aliases, min(domain, partner), max(domain, partner), page)
+      }
+    }
+  } by {
+    prove any_covers(own, domain, page)
+    prove any_covers(stretches, partner, page)
+  }
+
+  sort(edit aliases)
+  aliases
+}
+
+// Compares another domain's stretch with just those of `own` that it overlaps.
+fn against(
+  other: Stretch,
+  domain: Domain,
+  own: [Stretch],
+  reach: Reach,
+  shares: Shares,
+) -> List<Alias> {
+  proved require other.domain != domain,
+    reach.has_stretch(other),
+    are_stretches_in_order(own, domain, reach)
+  claim every alias in result {
+    is_whole_alias(reach, shares.declarations, alias)
+      and any mine in own { lies_in(alias, mine, other) }
+  }
+
+  claim every mine in own {
+    are_shared_or_listed(mine, other, shares.declarations, result)
+  }
+
+  claim has_no_repeats(result)
+
+  var aliases = List<Alias>()
+  for k in own.partition_point(stretch => stretch.pages.end <= other.pages.first)..own.size {
+    invariant every alias in aliases {
+      is_whole_alias(reach, shares.declarations, alias)
+        and any i in 0..k { lies_in(alias, own[i], other) }
+    }
+
+    invariant every i in 0..k {
+      are_shared_or_listed(own[i], other, shares.declarations, aliases)
+    }
+
+    mine = own[k]
+    if mine.pages.first >= other.pages.end { break }
+    aliases.append(between(mine, other, reach, shares))
+  }
+
+  aliases
+}
+
+// Orders them by their first pages, and then by their domains.
+fn sort(edit aliases: List<Alias>) {
+  aliases.sort_by(alias => (alias.start.page, alias.start.first.domain, alias.start.second.domain))
+}
+
+// An alias's first domain is the earlier in the image, whichever stretch is given first.
+fn between(a: Stretch, b: Stretch, reach: Reach, shares: Shares) -> List<Alias> {
+  proved require a.domain != b.domain, reach.has_stretch(a), reach.has_stretch(b)
+
+  (first, second) = if a.domain < b.domain { (a, b) } else { (b, a) }
+  between_ordered(first, second, reach, shares)
+}
+
+// The rights are the same all through two stretches, so only a declared mode can cut an alias
+// short.
+fn between_ordered(a: Stretch, b: Stretch, reach: Reach, shares: Shares) -> List<Alias> {
+  proved require a.domain < b.domain, reach.has_stretch(a), reach.has_stretch(b)
+  claim every alias in result {
+    is_whole_alias(reach, shares.declarations, alias) and lies_in(alias, a, b)
+  }
+
+  claim are_shared_or_listed(a, b, shares.declarations, result)
+  claim are_shared_or_listed(b, a, shares.declarations, result)
+  claim has_no_repeats(result)
+
+  mode = needed_mode(a.rights, b.rights)
+  end = min(a.pages.end, b.pages.end)
+  var aliases = List<Alias>(), next = max(a.pages.first, b.pages.first)
+  while next < end {
+    invariant next >= max(a.pages.first, b.pages.first)
+    invariant every alias in aliases {
+      is_whole_alias(reach, shares.declarations, alias)
+        and lies_in(alias, a, b)
+        and alias.end <= next
+    }
+
+    invariant has_no_repeats(aliases)
+    invariant every page in max(a.pages.first, b.pages.first)..next {
+      is_shared(shares.declarations, a.domain, b.domain, mode, page)
+        or is_listed(aliases, a.domain, b.domain, page)
+    }
+
+    invariant next == max(a.pages.first, b.pages.first)
+      or next == end
+      or not has_same_modes(shares.declarations, a.domain, b.domain, next, next - 1)
+
+    rest = PageRange { first: next, end }
+    page = scan.first_unshared(shares, a.domain, b.domain, mode, rest) else break
+    first = reach.access(a.domain, page) else panic("a domain reaches all of its stretch")
+    second = reach.access(b.domain, page) else panic("a domain reaches all of its stretch")
+    mode_change = min(
+      shares.next_mode_change(a.domain, b.domain, page),
+      shares.next_mode_change(b.domain, a.domain, page),
+    )
+
+    next = min(end, mode_change)
+    aliases.push(Alias { start: Counterexample { page, first, second }, end: next })
+  }
+
+  aliases
 }
