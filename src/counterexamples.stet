@@ -1,7 +1,4 @@
 // Finds one physical page that two domains reach without sharing it, if there is any.
-part guarantees
-
-import ./contents { declares }
 import ./declarations { Declaration, Mode, mode_allowing }
 import ./pages { DevicePage, Domain, Mapping, Page, PageRange, Rights }
 import ./scan { is_shared }

@@ -2,11 +2,11 @@
 part lemmas/one_domain
 
 import ./aliases { Alias, are_aliases_in, lists_every_breach }
-import ./counterexamples { is_real, reaches }
+import ./counterexamples { is_real }
 import ./declarations { Declaration, are_in_line_order }
 import ./notes { Note, are_notes_on }
 import ./page_sets { PageSet }
-import ./pages { Domain, Mapping, Page, are_disjoint }
+import ./pages { Domain, Mapping, Page, are_disjoint, reaches }
 import ./shares { Shares }
 import ./verdicts { Verdict }
 

@@ -1,8 +1,9 @@
 // Finds the lines of the shares that allow more than the table needs.
-import ./counterexamples { is_isolated, reaches, writes }
+part lemmas/unused_counts
+
 import ./declarations { Declaration, Mode, are_in_line_order, mode_allowing }
 import ./page_sets { CountedSet, PageSet, any_has, are_apart }
-import ./pages { Domain, Mapping, Page, PageRange }
+import ./pages { Domain, Mapping, Page, PageRange, reaches, writes }
 import ./shares
 
 const max_listed_runs = 8
@@ -12,11 +13,6 @@ pub data Unused { count: Int, runs: List<PageRange> }
 
 // `narrower` is the mode that would do, if the line's own is too wide.
 pub data Note { line: Declaration, unused: Unused?, narrower: Mode? }
-
-// Whoever follows the note drops this page from its line.
-spec fn Note.drops(self, page: Int) -> Bool {
-  @unused is some(unused) and any_has(unused.runs, page)
-}
 
 pub spec fn is_used(mappings: [Mapping], line: Declaration, page: Int) -> Bool {
   line.pages.has(page)
@@ -251,95 +247,4 @@ fn judge(line: Declaration, usage: Usage) -> Note {
     unused: if runs.is_empty() { none } else { Unused { count, runs } },
     narrower: if usage.used.set.meets(line.pages) and needed != line.mode { needed } else { none },
   }
-}
-
-// The trimmed lines still have this page of the line, in its own mode or the one that its note
-// names.
-spec fn is_kept(line: Declaration, page: Int, notes: [Note], trimmed: [Declaration]) -> Bool {
-  any kept in trimmed {
-    kept.domain == line.domain
-      and kept.partner == line.partner
-      and kept.pages.has(page)
-      and (kept.mode == line.mode
-        or any note in notes { note.line == line and note.narrower == kept.mode })
-  }
-}
-
-// The trimmed lines still have each used page.
-pub proof fn following_notes_keeps_a_pass(
-  declarations: [Declaration],
-  mappings: [Mapping],
-  notes: [Note],
-  trimmed: [Declaration],
-) {
-  require is_isolated(declarations, mappings), are_notes_on(declarations, mappings, notes)
-  require every line in declarations {
-    every page: Page {
-      if is_used(mappings, line, page) { is_kept(line, page, notes, trimmed) }
-    }
-  }
-
-  claim is_isolated(trimmed, mappings)
-
-  // Each line is kept wherever it's used, and still allows each writer that writes there.
-  prove every line in declarations {
-    every page: Page {
-      if is_used(mappings, line, page) {
-        any kept in trimmed {
-          kept.domain == line.domain
-            and kept.partner == line.partner
-            and kept.pages.has(page)
-            and (kept.mode.lets_domain_write
-              or not (line.mode.lets_domain_write and writes(mappings, line.domain, page)))
-            and (kept.mode.lets_partner_write
-              or not (line.mode.lets_partner_write and writes(mappings, line.partner, page)))
-        }
-      }
-    }
-  }
-}
-
-// The trimmed lines only lack pages that their notes show, whatever else is unused.
-pub proof fn dropping_shown_pages_keeps_a_pass(
-  declarations: [Declaration],
-  mappings: [Mapping],
-  notes: [Note],
-  trimmed: [Declaration],
-) {
-  require is_isolated(declarations, mappings), are_notes_on(declarations, mappings, notes)
-  require every line in declarations {
-    every page in line.pages.first..line.pages.end {
-      (any note in notes { note.line == line and note.drops(page) })
-        or is_kept(line, page, notes, trimmed)
-    }
-  }
-
-  claim is_isolated(trimmed, mappings)
-
-  following_notes_keeps_a_pass(declarations, mappings, notes, trimmed)
-}
-
-// A page that a note shows is one of its line's, and one of the two domains doesn't reach it.
-pub proof fn shown_pages_are_unused(note: Note, mappings: [Mapping], page: Page) {
-  require is_right(note, mappings), note.drops(page)
-  claim note.line.pages.has(page)
-  claim not reaches(mappings, note.line.domain, page)
-    or not reaches(mappings, note.line.partner, page)
-}
-
-// A note with a single run only prints its start, so the count has to be its length.
-pub proof fn single_run_has_the_count(note: Note, mappings: [Mapping], run: PageRange, count: Int) {
-  require is_right(note, mappings), note.unused == Unused { count, runs: [run] }
-  claim count == run.end - run.first
-
-  counts_one_run(mappings, note.line, run, note.line.pages.end)
-}
-
-proof fn counts_one_run(mappings: [Mapping], line: Declaration, run: PageRange, end: Page) {
-  require line.pages.first <= run.first, line.pages.first <= end
-  require every page in line.pages.first..end { is_used(mappings, line, page) != run.has(page) }
-  claim range_list(line.pages.first, end).count(page => not is_used(mappings, line, page))
-    == max(min(end, run.end) - run.first, 0)
-
-  if line.pages.first < end { counts_one_run(mappings, line, run, end - 1) }
 }

@@ -38,6 +38,21 @@ pub type Rights = read_only | write_only | read_write
 pub data Mapping { domain: Domain, device_page: DevicePage, pages: PageRange, rights: Rights }
   where device_page + (pages.end - pages.first) <= device_pages
 
+// Some mapping takes this domain to the page.
+pub spec fn reaches(mappings: [Mapping], domain: Domain, page: Page) -> Bool {
+  any mapping in mappings {
+    mapping.domain == domain and mapping.pages.first <= page < mapping.pages.end
+  }
+}
+
+pub spec fn writes(mappings: [Mapping], domain: Domain, page: Page) -> Bool {
+  any mapping in mappings {
+    mapping.domain == domain
+      and mapping.pages.first <= page < mapping.pages.end
+      and (mapping.rights is :write_only | :read_write)
+  }
+}
+
 // No two mappings have the same device page of the same domain.
 pub spec fn are_disjoint(mappings: [Mapping]) -> Bool {
   every a in mappings {

@@ -1,5 +1,5 @@
 // Runs the whole check on a loaded table, and has the walker confirm any alias that it finds.
-part lemmas/escapes
+part guarantees, lemmas/escapes
 
 import ./aliases { is_asked_about, is_listed }
 import ./contents { Contents, translations_are_true, walker_is_true_to }

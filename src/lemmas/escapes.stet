@@ -2,7 +2,6 @@
 part of verifier
 
 import ../aliases { breaks_rule }
-import ../pages { Mapping }
 import ../survey { are_mappings_of }
 
 proof fn right_verdict_is_true(mappings: [Mapping], declarations: [Declaration], verdict: Verdict) {
