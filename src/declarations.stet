@@ -2,6 +2,7 @@
 //
 //     DOMAIN PARTNER ADDRESS PAGES read-only|read-write|outbound|inbound
 import ./pages { Domain, Page, PageRange, page_bytes }
+import ./stray_breaks { StrayBreak }
 
 // Who may write a shared page. Every mode lets both domains read it.
 pub table Mode | word: Str    | lets_domain_write: Bool | lets_partner_write: Bool {
@@ -33,22 +34,26 @@ pub fn Declaration.concerns(self, domain: Domain) -> Bool {
   @domain == domain or @partner == domain
 }
 
-pub table Problem     | message: LogLine {
-  bare_return         | "a carriage return has to be directly followed by a line feed"
-  vertical_tab        | "U+000B isn't allowed, since some editors end a line there"
-  form_feed           | "U+000C isn't allowed, since some editors end a line there"
-  next_line           | "U+0085 isn't allowed, since some editors end a line there"
-  line_separator      | "U+2028 isn't allowed, since some editors end a line there"
-  paragraph_separator | "U+2029 isn't allowed, since some editors end a line there"
-  bad_shape           | "expected DOMAIN PARTNER ADDRESS PAGES MODE"
-  unknown_domain      | "the image has no such domain"
-  unknown_partner     | "the image has no such partner"
-  own_partner         | "a domain can't be its own partner"
-  bad_address         | "the address has to be hexadecimal, starting with 0x"
-  unaligned           | "the address has to be a multiple of 0x1000"
-  bad_count           | "the number of pages has to be decimal, and at least 1"
-  past_top            | "the pages run past the top of the physical space"
-  bad_mode            | "the mode has to be read-only, read-write, outbound or inbound"
+// What can be wrong with the words of a line.
+pub table Mistake | message: LogLine {
+  bad_shape       | "expected DOMAIN PARTNER ADDRESS PAGES MODE"
+  unknown_domain  | "the image has no such domain"
+  unknown_partner | "the image has no such partner"
+  own_partner     | "a domain can't be its own partner"
+  bad_address     | "the address has to be hexadecimal, starting with 0x"
+  unaligned       | "the address has to be a multiple of 0x1000"
+  bad_count       | "the number of pages has to be decimal, and at least 1"
+  past_top        | "the pages run past the top of the physical space"
+  bad_mode        | "the mode has to be read-only, read-write, outbound or inbound"
+}
+
+pub type Problem = stray_break(StrayBreak) | mistake(Mistake)
+
+pub fn Problem.message(self) -> LogLine {
+  match self {
+    :stray_break(stray) => stray.message
+    :mistake(mistake) => mistake.message
+  }
 }
 
 pub data BadLine { line_number: Int, problem: Problem }
@@ -114,57 +119,19 @@ spec fn is_bad_line(line: Str, names: [Text], top: Page) -> Bool {
   }
 }
 
-spec fn is_bare_return(text: [u8], at: Int) -> Bool {
-  0 <= at < text.size and text[at] == '\r' and (at + 1 == text.size or text[at + 1] != '\n')
-}
-
-// Some editors end a line here, but `lines` doesn't, so a comment would run on past it.
-spec fn is_stray_break(text: [u8], at: Int, problem: Problem) -> Bool {
-  0 <= at < text.size and match problem {
-    :bare_return => is_bare_return(text, at)
-    :vertical_tab => text[at..].starts_with("\u{b}")
-    :form_feed => text[at..].starts_with("\u{c}")
-    :next_line => text[at..].starts_with("\u{85}")
-    :line_separator => text[at..].starts_with("\u{2028}")
-    :paragraph_separator => text[at..].starts_with("\u{2029}")
-    else => false
-  }
-}
-
-spec fn has_no_stray_break_before(text: [u8], end: Int) -> Bool {
-  every at in 0..end {
-    every problem: Problem { not is_stray_break(text, at, problem) }
-  }
-}
-
 // `names` are the image's domains, and `top` is the size of its physical space in pages.
 pub fn parse(text: Str, names: [Text], top: Page) -> List<Declaration> {
   claim if succeeds { are_declarations_of(text.lines(), names, result) }
 
-  // The lines that were read are the same whether or not a carriage return ends one.
-  claim if succeeds {
-    every at in 0..text.size { not is_bare_return(text, at) }
-  }
-
-  // Nor is there any other character at which Unicode ends a line, apart from the line feed.
-  claim if succeeds {
-    every character in ["\u{b}", "\u{c}", "\u{85}", "\u{2028}", "\u{2029}"] {
-      not text.contains(character)
-    }
-  }
+  // The lines that were read are those that any editor shows.
+  claim if succeeds { stray_breaks.has_none(text) }
 
   // It only refuses a text that has a stray break, and names the first, or else one with a bad
   // line.
   claim if fails BadLine { line_number, problem } {
-    if problem is :bare_return | :vertical_tab | :form_feed | :next_line | :line_separator
-        | :paragraph_separator {
-      any at in 0..text.size {
-        is_stray_break(text, at, problem)
-          and has_no_stray_break_before(text, at)
-          and line_number == text.bytes[..at].count(each => each == '\n') + 1
-      }
-    } else {
-      has_no_stray_break_before(text, text.size)
+    match problem {
+      :stray_break(stray) => stray_breaks.is_first(text, line_number, stray)
+      :mistake(_) => stray_breaks.has_none(text)
         and text.lines().get(line_number - 1) is some(line)
         and is_bad_line(line, names, top)
     }
@@ -175,11 +142,8 @@ pub fn parse(text: Str, names: [Text], top: Page) -> List<Declaration> {
     every declaration in result { declaration.pages.end <= top }
   }
 
-  for at in 0..text.size {
-    if stray_break_at(text, at) is some(problem) {
-      line_number = text.bytes[..at].count(each => each == '\n') + 1
-      fail BadLine { line_number, problem }
-    }
+  if stray_breaks.find(text) is some((line_number, stray)) {
+    fail BadLine { line_number, problem: :stray_break(stray) }
   }
 
   domains = Domains(names)
@@ -190,30 +154,14 @@ pub fn parse(text: Str, names: [Text], top: Page) -> List<Declaration> {
 
     (content, _comment) = line.cut('#')
     if content.is_blank() { continue }
-    declaration = parse_line(content, index + 1, domains, top) catch problem {
-      fail BadLine { line_number: index + 1, problem }
+    declaration = parse_line(content, index + 1, domains, top) catch mistake {
+      fail BadLine { line_number: index + 1, problem: :mistake(mistake) }
     }
 
     declarations.push(declaration)
   }
 
   declarations
-}
-
-// The patterns are UTF-8, in which one character's bytes are never found inside others'.
-fn stray_break_at(text: [u8], at: Size) -> Problem? {
-  claim every problem: Problem { (result == problem) == is_stray_break(text, at, problem) }
-
-  match text[at..] {
-    ['\r', '\n', ..] => none
-    ['\r', ..] => :bare_return
-    [0x0b, ..] => :vertical_tab
-    [0x0c, ..] => :form_feed
-    [0xc2, 0x85, ..] => :next_line
-    [0xe2, 0x80, 0xa8, ..] => :line_separator
-    [0xe2, 0x80, 0xa9, ..] => :paragraph_separator
-    else => none
-  }
 }
 
 type Domains { names: [Text], by_name: Map<Text, Domain> }
@@ -241,13 +189,13 @@ fn parse_line(line: Str, line_number: Int, domains: Domains, top: Page) -> Decla
   }
 
   words = line.words().list()
-  [name, partner_name, address, count, mode_word] = words else fail Problem.bad_shape
-  domain = domains.by_name.get(name) else fail Problem.unknown_domain
-  partner = domains.by_name.get(partner_name) else fail Problem.unknown_partner
-  if domain == partner { fail Problem.own_partner }
+  [name, partner_name, address, count, mode_word] = words else fail Mistake.bad_shape
+  domain = domains.by_name.get(name) else fail Mistake.unknown_domain
+  partner = domains.by_name.get(partner_name) else fail Mistake.unknown_partner
+  if domain == partner { fail Mistake.own_partner }
 
   range = parse_range(address, count, top)
-  mode = Mode.all.first_where(each => each.word == mode_word) else fail Problem.bad_mode
+  mode = Mode.all.first_where(each => each.word == mode_word) else fail Mistake.bad_mode
   Declaration { line_number, domain, partner, pages: range, mode }
 }
 
@@ -257,14 +205,14 @@ fn parse_range(address: Str, count: Str, top: Page) -> PageRange {
     if fails and spells_range(address, count, range) { range.end > top }
   }
 
-  digits = address.strip_prefix("0x") else fail Problem.bad_address
-  start = parse_number(digits, 16) else fail Problem.bad_address
-  if start % page_bytes != 0 { fail Problem.unaligned }
-  page_count = parse_number(count, 10) else fail Problem.bad_count
-  if page_count == 0 { fail Problem.bad_count }
+  digits = address.strip_prefix("0x") else fail Mistake.bad_address
+  start = parse_number(digits, 16) else fail Mistake.bad_address
+  if start % page_bytes != 0 { fail Mistake.unaligned }
+  page_count = parse_number(count, 10) else fail Mistake.bad_count
+  if page_count == 0 { fail Mistake.bad_count }
 
-  first = Page.of(start / page_bytes) else fail Problem.past_top
-  PageRange.below(top, first, page_count) else fail Problem.past_top
+  first = Page.of(start / page_bytes) else fail Mistake.past_top
+  PageRange.below(top, first, page_count) else fail Mistake.past_top
 }
 
 // Returns none if it isn't a number. One that's too large for an Int is past any physical space.
@@ -272,5 +220,5 @@ fn parse_number(digits: Str, radix: Int) -> Int? {
   require radix == 10 or radix == 16
 
   if digits.is_empty() or digits.bytes.any(byte => byte.to_digit(radix) is none) { return none }
-  digits.parse_digits(radix) else fail Problem.past_top
+  digits.parse_digits(radix) else fail Mistake.past_top
 }

@@ -31,25 +31,25 @@ test "lines are read in order, with their numbers, and without comments and blan
 test "a mistake is reported with its line" {
   expect parse("# one\n\ncamera dsp\n", names, top) fails BadLine {
     line_number: 3,
-    problem: :bad_shape,
+    problem: :mistake(:bad_shape),
   }
 }
 
 test problem_in {
-  "camera dsp 0x1000 1"               => :bad_shape
-  "camera dsp 0x1000 1 read-only too" => :bad_shape
-  "Camera dsp 0x1000 1 read-only"     => :unknown_domain
-  "camera gpu 0x1000 1 read-only"     => :unknown_partner
-  "dsp dsp 0x1000 1 read-only"        => :own_partner
-  "camera dsp 4096 1 read-only"       => :bad_address
-  "camera dsp 0x 1 read-only"         => :bad_address
-  "camera dsp 0x-1000 1 read-only"    => :bad_address
-  "camera dsp 0x1800 1 read-only"     => :unaligned
-  "camera dsp 0x1000 0 read-only"     => :bad_count
-  "camera dsp 0x1000 -1 read-only"    => :bad_count
-  "camera dsp 0x1000 0x10 read-only"  => :bad_count
-  "camera dsp 0x1000 1 rw"            => :bad_mode
-  "camera dsp 0x1000 1 Outbound"      => :bad_mode
+  "camera dsp 0x1000 1"               => :mistake(:bad_shape)
+  "camera dsp 0x1000 1 read-only too" => :mistake(:bad_shape)
+  "Camera dsp 0x1000 1 read-only"     => :mistake(:unknown_domain)
+  "camera gpu 0x1000 1 read-only"     => :mistake(:unknown_partner)
+  "dsp dsp 0x1000 1 read-only"        => :mistake(:own_partner)
+  "camera dsp 4096 1 read-only"       => :mistake(:bad_address)
+  "camera dsp 0x 1 read-only"         => :mistake(:bad_address)
+  "camera dsp 0x-1000 1 read-only"    => :mistake(:bad_address)
+  "camera dsp 0x1800 1 read-only"     => :mistake(:unaligned)
+  "camera dsp 0x1000 0 read-only"     => :mistake(:bad_count)
+  "camera dsp 0x1000 -1 read-only"    => :mistake(:bad_count)
+  "camera dsp 0x1000 0x10 read-only"  => :mistake(:bad_count)
+  "camera dsp 0x1000 1 rw"            => :mistake(:bad_mode)
+  "camera dsp 0x1000 1 Outbound"      => :mistake(:bad_mode)
 }
 
 test "a range may end at the top of the physical space, but not past it" {
@@ -64,7 +64,7 @@ test "a range may end at the top of the physical space, but not past it" {
     "0x1000 18446744073709551617",
   )
 
-  expect problem_in("camera dsp {range} read-only") == :past_top
+  expect problem_in("camera dsp {range} read-only") == :mistake(:past_top)
 }
 
 test "a declaration that's written out reads back" (first: u16, extra: u16, mode: Mode) {
@@ -109,7 +109,7 @@ test "a bare carriage return is refused anywhere, ahead of any other mistake" {
   line = each("\r", "# note\r", "# a\rb\n", "camera\rdsp 0x0 1 read-only\n", "\r\r\n")
   expect parse("{each("", "camera dsp")}\r\n\n{line}", names, top) fails BadLine {
     line_number: 3,
-    problem: :bare_return,
+    problem: :stray_break(:bare_return),
   }
 }
 
@@ -120,7 +120,7 @@ fn expect_only_line_breaks_refused(character: Char) {
   if Int(character) is 0xb | 0xc | 0x85 | 0x2028 | 0x2029 {
     expect parse("camera dsp\n{comment}", names, top) fails BadLine { line_number: 2, .. }
     expect problem_in(comment) is some(problem)
-      and "{problem.message}".starts_with("U+{Int(character).hex(4).upper_ascii()} ")
+      and "{problem.message()}".starts_with("U+{Int(character).hex(4).upper_ascii()} ")
   } else {
     expect parse(comment, names, top).is_empty()
   }

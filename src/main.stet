@@ -45,7 +45,7 @@ fn load_table(file: cli.File) -> Table {
 fn load_shares(file: cli.File, names: [Text], top: Page) -> Shares {
   text = io.read_text(file.path()) catch e { fail Failure.bad_input("{e}") }
   declared = declarations.parse(text, names, top) catch e {
-    fail Failure.bad_input("{file}: line {e.line_number}: {e.problem.message}")
+    fail Failure.bad_input("{file}: line {e.line_number}: {e.problem.message()}")
   }
 
   Shares(declared)
