@@ -1,14 +1,5 @@
 import ./by_page { Entries, Lines }
-import ./declarations { Declaration, Mode }
-import ./pages { Domain, Mapping, Rights }
-
-fn mapped(domain: Domain, device_page: Int, first: Page, end: Page, rights: Rights) -> Mapping {
-  Mapping { domain, device_page, pages: PageRange { first, end }, rights }
-}
-
-fn declared(domain: Domain, partner: Domain, first: Page, end: Page, mode: Mode) -> Declaration {
-  Declaration { line_number: 1, domain, partner, pages: PageRange { first, end }, mode }
-}
+import ./samples { declarations_of, declared, mapped }
 
 fn bounds(mappings: [Mapping], declarations: [Declaration]) -> List<(Int, Int)> {
   list(Reach(mappings), Shares(declarations)).map(alias => (Int(alias.start.page), Int(alias.end)))
@@ -51,7 +42,8 @@ test "an alias may end with the top page" {
 }
 
 test "the aliases are the model's, by blocks or by single pages" (entries: Entries, lines: Lines) {
-  (mappings, declarations) = (by_page.mappings_of(entries), by_page.declarations_of(lines))
+  (mappings, declarations) =
+    (by_page.mappings_of(entries), declarations_of(lines, by_page.range_of))
   shares = Shares(declarations)
   found = list(Reach(mappings), shares)
   expect found == by_page.aliases_in(mappings, declarations)

@@ -1,17 +1,15 @@
 // A slow model of --all and --domain, for tests to check them against. It follows the words of the
 // requirements, one page at a time, in worlds so small that their mappings and lines often meet.
+import ./aliases { Alias }
 import ./counterexamples { Access, Counterexample }
 import ./declarations { Declaration, Mode }
 import ./notes { Note, Unused }
 import ./pages { Domain, Mapping, Page, PageRange, Rights }
-import ./aliases { Alias }
-
-pub const domain_count = 3
+import ./samples { Line, Who, mapped }
 
 // Every mapping and every line ends by this page.
 pub const page_count = 12
 
-type Who = Int where 0 <= it < domain_count
 type Start = Int where 0 <= it < 6
 type Length = Int where 1 <= it <= 7
 type Slot = Int where 0 <= it < 4
@@ -23,45 +21,16 @@ pub type Entries = List<Entry> where it.size <= 10
 pub fn mappings_of(entries: [Entry]) -> List<Mapping> {
   List.filled_by(entries.size, at => {
     entry = entries[at]
-    Mapping {
-      domain: Domain(entry.who),
-      device_page: 100 * entry.slot + 7 * at,
-      pages: PageRange { first: entry.start, end: entry.start + entry.length },
-      rights: entry.rights,
-    }
+    device_page = 100 * entry.slot + 7 * at
+    mapped(Domain(entry.who), device_page, entry.start, entry.start + entry.length, entry.rights)
   })
 }
 
-// If it's `returned`, the partner has a line for the same pages.
-pub data Line { who: Who, to_next: Bool, start: Start, length: Length, mode: Mode, returned: Mode? }
-pub type Lines = List<Line> where it.size <= 10
+pub data Span { start: Start, length: Length }
+pub type Lines = List<Line<Span>> where it.size <= 10
 
-pub fn declarations_of(lines: [Line]) -> List<Declaration> {
-  var all = List<Declaration>()
-  for line in lines {
-    domain = Domain(line.who)
-    partner = Domain((line.who + if line.to_next { 1 } else { 2 }) % domain_count)
-    range = PageRange { first: line.start, end: line.start + line.length }
-    all.push(Declaration {
-      line_number: all.size + 1,
-      domain,
-      partner,
-      pages: range,
-      mode: line.mode,
-    })
-
-    if line.returned is some(mode) {
-      all.push(Declaration {
-        line_number: all.size + 1,
-        domain: partner,
-        partner: domain,
-        pages: range,
-        mode,
-      })
-    }
-  }
-
-  all
+pub fn range_of(span: Span) -> PageRange {
+  PageRange { first: span.start, end: span.start + span.length }
 }
 
 pub fn access(mappings: [Mapping], domain: Domain, page: Int) -> Access? {

@@ -1,22 +1,4 @@
-fn mapped(
-  domain: Domain,
-  device_page: DevicePage,
-  first: Page,
-  end: Page,
-  rights: Rights = :read_write,
-) -> Mapping {
-  Mapping { domain, device_page, pages: PageRange { first, end }, rights }
-}
-
-fn declared(
-  domain: Domain,
-  partner: Domain,
-  first: Page,
-  end: Page,
-  mode: Mode = :read_write,
-) -> Declaration {
-  Declaration { line_number: 1, domain, partner, pages: PageRange { first, end }, mode }
-}
+import ./samples { declared, mapped }
 
 fn escaped_page(mappings: [Mapping], declarations: [Declaration]) -> Page? {
   find(mappings, Shares(declarations))?.page

@@ -1,10 +1,12 @@
 import ./by_page { Entries, Lines }
+import ./samples { declarations_of, domain_count }
 
 test "a domain's findings are the model's for its own pairs, with the whole table's verdict" (
   entries: Entries,
   lines: Lines,
 ) {
-  (mappings, declarations) = (by_page.mappings_of(entries), by_page.declarations_of(lines))
+  (mappings, declarations) =
+    (by_page.mappings_of(entries), declarations_of(lines, by_page.range_of))
   shares = Shares(declarations)
   listed = by_page.aliases_in(mappings, declarations)
   expect Findings.of_all(mappings, shares) == Findings {
@@ -20,7 +22,7 @@ test "a domain's findings are the model's for its own pairs, with the whole tabl
   }
 
   expect verdict.passes() == listed.is_empty()
-  for domain in 0..Domain(by_page.domain_count) {
+  for domain in 0..Domain(domain_count) {
     expect Findings.of_domain(domain, mappings, shares) == Findings {
       domain,
       verdict,

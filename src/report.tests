@@ -1,14 +1,11 @@
 import ./by_page
 import ./pages { Mapping }
+import ./samples { declared, mapped }
 
 // A domain reaches the pages below 32 whose bits are set.
 fn mappings_from(domain: Domain, bits: u32) -> List<Mapping> {
-  List.filled_by(32, page => page).filter(page => ((bits >> page) & 1) == 1).map(page => Mapping {
-    domain,
-    device_page: page,
-    pages: PageRange { first: page, end: page + 1 },
-    rights: :read_only,
-  })
+  reached = List.filled_by(32, page => page).filter(page => ((bits >> page) & 1) == 1)
+  reached.map(page => mapped(domain, page, page, page + 1, :read_only))
 }
 
 // What a reader takes from a note's words: the pages to drop, and how many more it counts.
@@ -38,14 +35,13 @@ test "a note's words show the unused pages of eight runs, and count the rest" (
 ) {
   // Drawn bits are often alike, so the second choice makes many runs of them.
   mappings = mappings_from(0, bits ^ each(0, 0x5555_5555)) + mappings_from(1, ~partner_lacks)
-  range = PageRange { first, end: 36 - cut }
-  line = Declaration { line_number: 1, domain: 0, partner: 1, pages: range, mode: :read_only }
+  line = declared(0, 1, first, 36 - cut, :read_only)
   used = by_page.used_pages(mappings, line)
 
   var expected = List<Int>(), more = 0, run_count = 0
-  for page in range.first..range.end {
+  for page in line.pages.first..line.pages.end {
     if used.has(page) { continue }
-    if page == range.first or used.has(page - 1) { run_count += 1 }
+    if page == line.pages.first or used.has(page - 1) { run_count += 1 }
     if run_count <= 8 { expected.push(page) } else { more += 1 }
   }
 

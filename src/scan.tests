@@ -1,6 +1,4 @@
-fn declared(domain: Domain, partner: Domain, first: Page, end: Page, mode: Mode) -> Declaration {
-  Declaration { line_number: 1, domain, partner, pages: PageRange { first, end }, mode }
-}
+import ./samples { declared }
 
 const block = PageRange { first: 1000, end: 1512 }
 

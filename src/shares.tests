@@ -1,6 +1,4 @@
-fn declared(domain: Domain, partner: Domain, first: Page, end: Page, mode: Mode) -> Declaration {
-  Declaration { line_number: 1, domain, partner, pages: PageRange { first, end }, mode }
-}
+import ./samples { declared }
 
 test "a declaration only speaks for its own domain, to its own partner" {
   shares = Shares([declared(0, 1, 10, 20, :read_write)])

@@ -1,17 +1,8 @@
 import ./images { Image, read_bit, write_bit }
 import ./model { Model }
+import ./samples { mapped }
 import ./trees
 import ./walker { Target }
-
-fn mapping(
-  domain: Domain,
-  device_page: DevicePage,
-  first: Page,
-  end: Page,
-  rights: pages.Rights,
-) -> Mapping {
-  Mapping { domain, device_page, pages: PageRange { first, end }, rights }
-}
 
 test "each entry that maps memory becomes one mapping" {
   var image = Image(["a", "idle", "b"])
@@ -22,10 +13,10 @@ test "each entry that maps memory becomes one mapping" {
   image.map(2, device_pages - 262_144, 786_432, :block_1g)
 
   expect mappings(Table.load(image.bytes())) == [
-    mapping(0, 0, 7, 8, :read_write),
-    mapping(0, 511, 7, 8, :read_only),
-    mapping(0, 512, 100, 612, :write_only),
-    mapping(2, device_pages - 262_144, 786_432, 1 << 20, :read_write),
+    mapped(0, 0, 7, 8, :read_write),
+    mapped(0, 511, 7, 8, :read_only),
+    mapped(0, 512, 100, 612, :write_only),
+    mapped(2, device_pages - 262_144, 786_432, 1 << 20, :read_write),
   ]
 }
 
@@ -67,7 +58,7 @@ test "an entry is found in every slot of a table, with or without neighbors" {
     if slot % stride != start { continue }
     device_page = device_pages - (512 - slot) * extent.pages
     image.map(0, device_page, slot, extent)
-    expected.push(mapping(0, device_page, slot, slot + extent.pages, :read_write))
+    expected.push(mapped(0, device_page, slot, slot + extent.pages, :read_write))
   }
 
   expect mappings(Table.load(image.bytes())) == expected

@@ -1,6 +1,7 @@
 // Generated tables for three domains. Their entries are few and often meet: they sit at both ends
 // of their tables, and their physical pages overlap or miss by one.
 import ./images { Extent, Image, block_bit, both_bits, entry, read_bit, write_bit }
+import ./samples { Who }
 
 pub table Slot | index: Int {
   first        | 0
@@ -25,7 +26,6 @@ pub table Allows | bits: u64 {
 pub const edges = [0, 1, 511, 512, 513, 262_143, 262_144, 262_145, 786_432]
 
 pub type Edge = Int where 0 <= it < 9
-pub type Who = Int where 0 <= it < 3
 
 // Which table on a route: the top one, the middle one or the leaf one.
 pub type Level = Int where 0 <= it <= 2

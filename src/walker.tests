@@ -105,7 +105,7 @@ test "two domains may use the same table, but one domain can't use it twice" {
   expect refusal(image.bytes()) == "b uses table {again} twice"
 }
 
-fn mapped(page: Page, page_count: PageCount, rights: Rights = :read_write) -> Translation {
+fn translated(page: Page, page_count: PageCount, rights: Rights = :read_write) -> Translation {
   Translation { target: Target { page, rights }, page_count }
 }
 
@@ -116,8 +116,8 @@ test "a leaf maps one page, for its own domain" {
   image.map(0, 0x40_0203, 77)
   image.map(0, pages.device_pages - 1, (1 << 40) - 1)
   table = Table.load(image.bytes())
-  expect table.translate(0, 0x40_0203) == mapped(77, 1)
-  expect table.translate(0, pages.device_pages - 1) == mapped((1 << 40) - 1, 1)
+  expect table.translate(0, 0x40_0203) == translated(77, 1)
+  expect table.translate(0, pages.device_pages - 1) == translated((1 << 40) - 1, 1)
   expect table.translate(0, 0x40_0202) == fault(1)
   expect table.translate(0, 0x40_0204) == fault(pages.device_pages - 1 - 0x40_0204)
   expect table.translate(1, 0x40_0203) == fault(pages.device_pages - 0x40_0203)
@@ -131,7 +131,7 @@ test "a block maps its pages in order, from any physical page" {
   table = Table.load(image.bytes())
   offset = each(0, 1, 300, extent.pages - 1)
   expect table.translate(0, 3 * extent.pages + offset)
-    == mapped(1001 + offset, extent.pages - offset)
+    == translated(1001 + offset, extent.pages - offset)
   expect table.translate(0, 2 * extent.pages + offset) == fault(extent.pages - offset)
 
   after = 4 * extent.pages + offset
@@ -166,7 +166,7 @@ fn expect_true_answer(table: Table, model: Model, domain: Domain, page: DevicePa
   if found.first() is some(mapping) {
     expect mapping.device_page <= page
     physical_page = mapping.pages.first + (page - mapping.device_page)
-    expect answer == mapped(physical_page, mapping.pages.end - physical_page, mapping.rights)
+    expect answer == translated(physical_page, mapping.pages.end - physical_page, mapping.rights)
   } else {
     later = model.mappings_at(domain, page, pages.device_pages)
     gap_end: Int = later.first()?.device_page else pages.device_pages
