@@ -1,0 +1,88 @@
+// The help, and which command lines are accepted.
+import server/scenarios { CommandResult, run_command }
+import ../main { refused, with_files }
+import ./fixtures { both_rings, pipeline, ring }
+
+test "the help and the refusal of an unknown mode name all four modes" with scenarios {
+  with_files(ring(), "camera dsp 0x40000000 1 write-only", () => {
+    expect run_command("--help").stdout.contains("read-only|read-write|outbound|inbound")
+    expect run_command("image shares")
+      == refused("shares: line 1: the mode has to be read-only, read-write, outbound or inbound")
+  })
+}
+
+test "the help names --all, and isn't given along with it" with scenarios {
+  with_files(ring(), "", () => {
+    expect run_command("--help").stdout.contains("--all")
+    expect run_command(each("--all -h", "--help --all", "--all image shares -h"))
+      == refused("-h or --help has to be the only argument (see --help)")
+  })
+}
+
+test "the help names --domain, and isn't given along with it" with scenarios {
+  with_files(ring(), "", () => {
+    expect run_command("--help").stdout
+      .contains("  --domain NAME  list only what --all says of this domain\n")
+    expect run_command("--domain dsp -h")
+      == refused("-h or --help has to be the only argument (see --help)")
+  })
+}
+
+test "a request for help after the files isn't a pass" with scenarios {
+  with_files(ring(), "", () => {
+    expect run_command("image shares -h")
+      == refused("-h or --help has to be the only argument (see --help)")
+  })
+}
+
+table Argument   | word: Str {
+  image          | "image"
+  shares         | "shares"
+  short_help     | "-h"
+  long_help      | "--help"
+  repeated_help  | "-hh"
+  help_command   | "help"
+  end_of_options | "--"
+  version        | "--version"
+  completions    | "--completions"
+}
+
+test "with an alias in the table, only a lone request for help exits with 0" with scenarios {
+  set_time_limit(120s)
+  var arguments = List<Argument>()
+  for _ in 0..each(0..=3) { arguments.push(each(Argument.all)) }
+
+  with_files(ring(), "", () => {
+    ran = run_command(arguments.map(argument => argument.word).join(" "))
+    if arguments is [:short_help | :long_help | :repeated_help] {
+      expect ran.exit_code == 0 and ran.stdout.starts_with("usage: ") and ran.stderr == ""
+    } else if arguments is [:image, :shares]
+        | [:end_of_options, :image, :shares]
+        | [:image, :end_of_options, :shares]
+        | [:image, :shares, :end_of_options] {
+      expect ran.exit_code == 1 and ran.stdout.starts_with("alias: ")
+    } else {
+      expect ran.exit_code == 2 and ran.stdout == "" and ran.stderr != ""
+    }
+  })
+}
+
+test "--domain takes a name that starts with a dash" with scenarios {
+  stdout = "escaping: 0 pages, in 0 aliases with -north\n"
+  with_files(pipeline(["camera", "dsp", "network", "-north"]), "", () => {
+    expect run_command(each("--domain -north image shares", "--domain=-north image shares"))
+      == CommandResult { exit_code: 1, stdout }
+  })
+}
+
+test "--domain needs a name, and can't be repeated as --all can" with scenarios {
+  with_files(pipeline(), both_rings, () => {
+    expect run_command("image shares --domain")
+      == refused("--domain needs a value after it: NAME (see --help)")
+    expect run_command("--domain image shares")
+      == refused("too few arguments for IMAGE SHARES: expected 2 (see --help)")
+    expect run_command("--domain camera --domain {each("dsp", "camera")} image shares")
+      == refused("--domain was given twice (see --help)")
+    expect run_command("--all --all image shares") == run_command("--all image shares")
+  })
+}

@@ -1,0 +1,100 @@
+// Which images, shares and names are refused, and which mistake is reported first.
+import server/scenarios { CommandResult, run_command }
+import ../main { refused, with_files }
+import ./fixtures { both_rings, instrument, one_way, pipeline, ring }
+
+test "input that's missing or wrong is refused" with scenarios {
+  with_files(instrument(), "\ncamera dsp 0xfffff000 2 read-only", () => {
+    expect run_command("x shares") == refused(`"x": no such file or folder`)
+    expect run_command("image x") == refused(`"x": no such file or folder`)
+    expect run_command("shares image") == refused("shares: it isn't a remapping table image")
+    expect run_command("image shares")
+      == refused("shares: line 2: the pages run past the top of the physical space")
+    expect run_command("image").exit_code == 2
+    expect run_command("--help").stdout.contains("IMAGE SHARES")
+  })
+}
+
+test "--all refuses what's refused without it" with scenarios {
+  shares = """
+    camera dsp 0x50000000 1 outbound
+    dsp usb 0x40000000 1 inbound
+    """
+
+  with_files(ring(), shares, () => {
+    expect run_command("--all image shares")
+      == refused("shares: line 2: the image has no such partner")
+  })
+}
+
+test "--domain refuses bad input, whichever domain it's about" with scenarios {
+  name = each("camera", "usb")
+  with_files(pipeline(), both_rings + "network dsp 0x140000800 1 inbound\n", () => {
+    expect run_command("--domain {name} image shares")
+      == refused("shares: line 8: the address has to be a multiple of 0x1000")
+    expect run_command("--domain {name} shares shares")
+      == refused("shares: it isn't a remapping table image")
+  })
+}
+
+test "--domain refuses a name that isn't exactly a domain's" with scenarios {
+  name = each("Camera", "cam", "cameras", "0", "--all", "-h")
+  with_files(pipeline(), each(both_rings, ""), () => {
+    expect run_command("--domain {name} image shares")
+      == refused("image has no domain named {name}")
+    expect run_command("--domain= image shares") == refused(`image has no domain named ""`)
+  })
+}
+
+// Line breaks in the shares.
+
+test "shares with CR LF are accepted" with scenarios {
+  with_files(ring(), "# the mailbox\r\n" + one_way.replace("\n", "\r\n"), () => {
+    expect run_command("image shares")
+      == CommandResult { stdout: "isolated: no page escapes its owner (2 domains, 2 mappings)\n" }
+  })
+}
+
+test "a comment may have other characters that aren't ASCII" with scenarios {
+  with_files(ring(), one_way.replace_first("\n", "  # 50\u{a0}µs\t… Å\r\n"), () => {
+    expect run_command("image shares")
+      == CommandResult { stdout: "isolated: no page escapes its owner (2 domains, 2 mappings)\n" }
+  })
+}
+
+test "shares with a bare carriage return are refused" with scenarios {
+  shares = "# rings\r\n# the mailbox\rcamera dsp 0x40000000 1 read-write\r"
+    + "dsp camera 0x40000000 1 read-write\r"
+  with_files(ring(), shares, () => {
+    expect run_command("image shares")
+      == refused("shares: line 2: a carriage return has to be directly followed by a line feed")
+  })
+}
+
+fn hidden_break(line_number: Int, name: Str) -> CommandResult {
+  refused("shares: line {line_number}: {name} isn't allowed, since some editors end a line there")
+}
+
+test "shares in which a comment hides a declaration are refused" with scenarios {
+  (character, name) = each(
+    ("\u{b}", "U+000B"),
+    ("\u{c}", "U+000C"),
+    ("\u{85}", "U+0085"),
+    ("\u{2028}", "U+2028"),
+    ("\u{2029}", "U+2029"),
+  )
+
+  shares = "# rings\n" + one_way.replace_first("\n", "  # the mailbox ring{character}")
+  with_files(ring(), shares, () => {
+    expect run_command("{each("", "--all ", "--domain dsp ")}image shares") == hidden_break(2, name)
+  })
+}
+
+test "the first hidden line break is reported, ahead of a mistake in a line" with scenarios {
+  (shares, expected) = each(
+    (one_way.replace("1 inbound", "one inbound") + "\u{c}\n# a\rb\n", hidden_break(3, "U+000C")),
+    (one_way.replace("\n", "\r\n") + "# the end\u{85}\n# \u{b}\n", hidden_break(3, "U+0085")),
+  )
+
+  with_files(ring(), shares, () => { expect run_command("image shares") == expected })
+}
