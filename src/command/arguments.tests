@@ -3,35 +3,26 @@ import server/scenarios { CommandResult, run_command }
 import ../main { refused, with_files }
 import ./fixtures { both_rings, pipeline, ring }
 
-test "the help and the refusal of an unknown mode name all four modes" with scenarios {
-  with_files(ring(), "camera dsp 0x40000000 1 write-only", () => {
-    expect run_command("--help").stdout.contains("read-only|read-write|outbound|inbound")
-    expect run_command("image shares")
-      == refused("shares: line 1: the mode has to be read-only, read-write, outbound or inbound")
-  })
+test "the help names both options and all four modes" with scenarios {
+  stdout = """
+    usage: dma-verify [options] IMAGE SHARES
+    Checks that no physical page is reachable from two domains, unless both declare it as shared.
+      IMAGE          the built remapping table
+      SHARES         lines of DOMAIN PARTNER ADDRESS PAGES read-only|read-write|outbound|inbound
+      --all          list every alias, and note the shares that allow more than is needed
+      --domain NAME  list only what --all says of this domain
+      -h, --help
+
+    """
+
+  with_files(ring(), "", () => { expect run_command("--help") == CommandResult { stdout } })
 }
 
-test "the help names --all, and isn't given along with it" with scenarios {
+test "a request for help with any other argument is refused, so it isn't a pass" with scenarios {
+  command =
+    each("image shares -h", "--all -h", "--help --all", "--all image shares -h", "--domain dsp -h")
   with_files(ring(), "", () => {
-    expect run_command("--help").stdout.contains("--all")
-    expect run_command(each("--all -h", "--help --all", "--all image shares -h"))
-      == refused("-h or --help has to be the only argument (see --help)")
-  })
-}
-
-test "the help names --domain, and isn't given along with it" with scenarios {
-  with_files(ring(), "", () => {
-    expect run_command("--help").stdout
-      .contains("  --domain NAME  list only what --all says of this domain\n")
-    expect run_command("--domain dsp -h")
-      == refused("-h or --help has to be the only argument (see --help)")
-  })
-}
-
-test "a request for help after the files isn't a pass" with scenarios {
-  with_files(ring(), "", () => {
-    expect run_command("image shares -h")
-      == refused("-h or --help has to be the only argument (see --help)")
+    expect run_command(command) == refused("-h or --help has to be the only argument (see --help)")
   })
 }
 

@@ -11,7 +11,13 @@ test "input that's missing or wrong is refused" with scenarios {
     expect run_command("image shares")
       == refused("shares: line 2: the pages run past the top of the physical space")
     expect run_command("image").exit_code == 2
-    expect run_command("--help").stdout.contains("IMAGE SHARES")
+  })
+}
+
+test "the refusal of an unknown mode names all four" with scenarios {
+  with_files(ring(), "camera dsp 0x40000000 1 write-only", () => {
+    expect run_command("image shares")
+      == refused("shares: line 1: the mode has to be read-only, read-write, outbound or inbound")
   })
 }
 
