@@ -128,6 +128,26 @@ test "--all sorts by the image's order, and counts a page once" with scenarios {
   })
 }
 
+test "--all gives a borrowed table the rights on each domain's own path" with scenarios {
+  // Both top tables lead to one middle table, and the DSP's entry only allows reads.
+  var image = Image(["camera", "dsp"], 40)
+  image.map(0, 0x200, 0x1_0000, :block_2m)
+  image.tables[1][1] = images.entry(2, read_bit)
+  shares = "camera dsp 0x10000000 512 outbound\ndsp camera 0x10000000 511 read-write\n"
+  stdout = """
+    alias: two domains reach the physical page at 0x101ff000
+      camera reads and writes it at device address 0x3ff000, and shares it outbound with dsp
+      dsp reads it at device address 0x403ff000, and doesn't share it with camera
+    too wide: line 2: inbound would do
+    escaping: 1 page, in 1 alias
+
+    """
+
+  with_files(image, shares, () => {
+    expect run_command("--all image shares") == CommandResult { exit_code: 1, stdout }
+  })
+}
+
 // The notes.
 
 test "--all notes unused pages and wide modes in a table that passes" with scenarios {

@@ -1,5 +1,6 @@
 // The help, and which command lines are accepted.
-import server/scenarios { CommandResult, run_command }
+import server/scenarios { CommandResult, run_command, write_file }
+import ../images { Image, write_bit }
 import ../main { refused, with_files }
 import ./fixtures { both_rings, pipeline, ring }
 
@@ -55,6 +56,18 @@ test "with an alias in the table, only a lone request for help exits with 0" wit
     } else {
       expect ran.exit_code == 2 and ran.stdout == "" and ran.stderr != ""
     }
+  })
+}
+
+test "after --, an option's name is a file's" with scenarios {
+  var image = Image(["camera"], 40)
+  image.map(0, 0, 0, :block_1g)
+  image.map(0, 0x4_0000, 0, :block_1g, write_bit)
+  with_files(ring(), "", () => {
+    name = each("--all", "--domain")
+    write_file(name, image.bytes())
+    expect run_command("-- {name} shares")
+      == CommandResult { stdout: "isolated: no page escapes its owner (1 domain, 2 mappings)\n" }
   })
 }
 

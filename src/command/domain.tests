@@ -1,6 +1,6 @@
 // The report of --domain.
 import server/scenarios { CommandResult, run_command }
-import ../images { Image, read_bit }
+import ../images { Image, read_bit, write_bit }
 import ../main { with_files }
 import ../trees
 import ../walker { Table }
@@ -34,6 +34,33 @@ test "--domain with --all keeps an alias's order and a note's line number" with 
   with_files(pipeline(), shares, () => {
     expect run_command("image --all shares --domain network")
       == CommandResult { exit_code: 1, stdout }
+  })
+}
+
+test "--domain lists a pair that doesn't share a page, though both share it with a third"
+    with scenarios {
+  var image = Image(["camera", "dsp", "-north"], 40)
+  image.map(0, 0, 1, :block_1g, read_bit)
+  image.map(1, 0, 0x4_0000, :block_1g, read_bit)
+  image.map(2, 0, 0x4_0000, rights: read_bit)
+  shares = """
+    camera dsp 0x40000000 1 read-only
+    dsp camera 0x40000000 1 read-only
+    dsp -north 0x40000000 1 read-only
+    -north dsp 0x40000000 1 read-write
+    """
+
+  stdout = """
+    alias: two domains reach the physical page at 0x40000000
+      camera reads it at device address 0x3ffff000, and doesn't share it with -north
+      -north reads it at device address 0x0, and doesn't share it with camera
+    too wide: line 4: read-only would do
+    escaping: 1 page, in 1 alias with -north
+
+    """
+
+  with_files(image, shares, () => {
+    expect run_command("--domain=-north image shares") == CommandResult { exit_code: 1, stdout }
   })
 }
 
@@ -121,6 +148,32 @@ test "--domain doesn't pass a table whose aliases are all between other domains"
 
   with_files(pipeline_with_heater(), "camera heater 0x200000000 1 read-only", () => {
     expect run_command("--domain heater image shares") == CommandResult { exit_code: 1, stdout }
+  })
+}
+
+test "--domain leaves out the others' alias even on a page that the domain reaches" with scenarios {
+  var image = Image(["camera", "dsp", "monitor"], 40)
+  image.map(0, 0, 1, :block_1g)
+  image.map(1, 0, 0x4_0000, :block_1g, write_bit)
+  image.map(2, 0, 0x4_0000, rights: read_bit)
+  shares = """
+    monitor camera 0x40000000 1 inbound
+    camera monitor 0x40000000 1 outbound
+    monitor dsp 0x40000000 1 inbound
+    dsp monitor 0x40000000 2 read-write
+    camera dsp 0x40000000 4 read-only
+    """
+
+  stdout = """
+    unused: line 4: 1 of 2 pages, first 0x40001000
+    too wide: line 4: outbound would do
+    escaping: 0 pages, in 0 aliases with monitor
+
+    """
+
+  with_files(image, shares, () => {
+    expect run_command("--all --domain monitor --all image shares")
+      == CommandResult { exit_code: 1, stdout }
   })
 }
 

@@ -1,5 +1,6 @@
 // Which images, shares and names are refused, and which mistake is reported first.
 import server/scenarios { CommandResult, run_command }
+import ../images { Image }
 import ../main { refused, with_files }
 import ./fixtures { both_rings, instrument, one_way, pipeline, ring }
 
@@ -21,6 +22,20 @@ test "the refusal of an unknown mode names all four" with scenarios {
   })
 }
 
+test "shares are held to the image's own physical space" with scenarios {
+  var image = Image(["camera", "dsp"], 31)
+  image.map(0, 0, 0, :block_1g)
+  image.map(1, 0, 0x4_0000, :block_1g)
+  with_files(
+    image,
+    "camera dsp 0x7ffff000 1 read-only\ndsp camera 0x7ffff000 2 read-only\n",
+    () => {
+      expect run_command("image shares")
+        == refused("shares: line 2: the pages run past the top of the physical space")
+    },
+  )
+}
+
 test "--all refuses what's refused without it" with scenarios {
   shares = """
     camera dsp 0x50000000 1 outbound
@@ -40,6 +55,15 @@ test "--domain refuses bad input, whichever domain it's about" with scenarios {
       == refused("shares: line 8: the address has to be a multiple of 0x1000")
     expect run_command("--domain {name} shares shares")
       == refused("shares: it isn't a remapping table image")
+  })
+}
+
+test "a block past the top is reported ahead of a name that the image doesn't have" with scenarios {
+  var image = Image(["camera"], 31)
+  image.map(0, 0, 0x4_0001, :block_1g)
+  with_files(image, "", () => {
+    expect run_command("--domain usb image shares")
+      == refused("image: in camera, entry 0 of table 0 runs past the top of the physical space")
   })
 }
 
@@ -100,6 +124,7 @@ test "the first hidden line break is reported, ahead of a mistake in a line" wit
   (shares, expected) = each(
     (one_way.replace("1 inbound", "one inbound") + "\u{c}\n# a\rb\n", hidden_break(3, "U+000C")),
     (one_way.replace("\n", "\r\n") + "# the end\u{85}\n# \u{b}\n", hidden_break(3, "U+0085")),
+    ("camera usb 0x0 1 read-only\r\n# rings\u{b}\u{2029}\n# old\rnew\n", hidden_break(2, "U+000B")),
   )
 
   with_files(ring(), shares, () => { expect run_command("image shares") == expected })
