@@ -17,11 +17,13 @@ alias: two domains reach the physical page at 0x80003000
 END
 
 echo 'network dsp 0xa0000000 512 outbound' >> narrow
+echo 'camera dsp 0x90000000 1 outbound' >> narrow
 expect_verdict 1 --all image narrow <<END
 alias: two domains reach the physical page at 0x80003000 (first of 2, through 0x80004fff)
   camera reads and writes it at device address 0x203000, and shares it read-write with dsp
   dsp reads and writes it at device address 0x5000, and shares it read-only with camera
 unused: line 6: 512 of 512 pages, first 0xa0000000
+too wide: line 7: read-only would do
 escaping: 2 pages, in 1 alias
 END
 
@@ -29,6 +31,7 @@ expect_verdict 1 --domain camera image narrow <<END
 alias: two domains reach the physical page at 0x80003000 (first of 2, through 0x80004fff)
   camera reads and writes it at device address 0x203000, and shares it read-write with dsp
   dsp reads and writes it at device address 0x5000, and shares it read-only with camera
+too wide: line 7: read-only would do
 escaping: 2 pages, in 1 alias with camera
 END
 
