@@ -1,5 +1,5 @@
-import ./counterexamples { Counterexample }
 import ./by_page { Entries, Lines }
+import ./counterexamples { Counterexample }
 import ./samples { declarations_of, declared, mapped }
 import ./shares { Shares }
 

@@ -1,12 +1,12 @@
 // Puts a verdict, or the findings of --all or --domain, into words.
-import ./counterexamples { Access, Counterexample }
+import ./aliases { Alias }
 import ./contents { declares }
+import ./counterexamples { Access, Counterexample }
 import ./declarations { Declaration }
 import ./findings { Findings }
 import ./notes { Note, Unused }
 import ./page_sets { PageSet }
 import ./pages { Domain, Page, PageRange, Rights, page_bytes }
-import ./aliases { Alias }
 import ./shares { Shares }
 import ./verdicts { Verdict }
 
