@@ -27,8 +27,7 @@
     refused.
 
 ## Other rules
-- Sharing is between pairs. If three domains reach a page, each of the three pairs has to declare
-  it.
+- Sharing is between pairs. If three domains reach a page, all three pairs have to declare it.
 - One domain may reach a page at any number of device addresses.
 - A page that can only be written counts as reached.
 - Where a domain's lines to one partner overlap, `outbound` and `inbound` make `read-write`, and
@@ -38,8 +37,8 @@
 - A note counts a page as used even if it's in an alias, and counts a domain as its writer even if
   the other side doesn't allow that.
 - With `--domain`, the walker only confirms that domain's aliases and the plain check's
-  counterexample. A wrong answer that only shows in confirming another alias doesn't give exit code
-  3.
+  counterexample. So a wrong answer that would only show in confirming another alias doesn't give
+  exit code 3.
 - If several inputs are wrong, a bad image is reported first, then bad shares, and then a name that
   the image doesn't have. In the shares, bytes that aren't UTF-8 come first, then the first
   character of rule 11, with its line counted by line feeds, and then a mistake in a line.

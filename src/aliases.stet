@@ -231,8 +231,8 @@ fn list(reach: Reach, shares: Shares) -> List<Alias> {
       }
     }
   } by {
-    prove any_covers(stretches, a, page)
-    prove any_covers(stretches, b, page)
+    // Both domains have a stretch there.
+    prove any_covers(stretches, a, page) and any_covers(stretches, b, page)
   }
 
   sort(edit aliases)

@@ -20,7 +20,7 @@ pub spec fn is_used(mappings: [Mapping], line: Declaration, page: Int) -> Bool {
     and reaches(mappings, line.partner, page)
 }
 
-pub spec fn writes_used_page(mappings: [Mapping], line: Declaration, writer: Domain) -> Bool {
+spec fn writes_used_page(mappings: [Mapping], line: Declaration, writer: Domain) -> Bool {
   any page: Page {
     is_used(mappings, line, page) and writes(mappings, writer, page)
   }

@@ -122,8 +122,6 @@ fn walk(table: Table, domain_count: Domain, top: Page) -> List<Mapping> {
 
   var found = List<Mapping>()
   for domain in 0..domain_count {
-    invariant are_disjoint(found) and every mapping in found { mapping.domain < domain }
-
     var device_page = 0
     while device_page < device_pages {
       invariant are_disjoint(found) and every mapping in found {

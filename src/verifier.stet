@@ -158,11 +158,7 @@ pub fn audit(table: Table, shares: Shares, domain: Domain?) -> Findings {
   proof right_verdict_is_true(surveyed, shares.declarations, found.verdict)
   proof aliases_are_what_escapes(surveyed, shares.declarations, found)
 
-  for at, alias in found.aliases {
-    invariant every done in found.aliases[..at] { was_confirmed(done.start) }
-
-    confirm(table, alias.start)
-  }
+  for alias in found.aliases { confirm(table, alias.start) }
 
   if found.verdict is :aliased(example) { confirm(table, example) }
   found

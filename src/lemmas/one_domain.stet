@@ -3,13 +3,11 @@
 part of findings
 
 import ../aliases {
-  accesses_clash_where_mappings_do, are_aliases_with, has_no_repeats, is_like, is_whole_alias,
-  lists_clashes_with, place,
+  accesses_clash_where_mappings_do, are_aliases_with, has_no_repeats, is_asked_about, is_like,
+  is_listed, is_whole_alias, lists_clashes_with, place,
 }
 import ../counterexamples { Counterexample }
-import ../notes {
-  are_lowest_unused_runs, has_one_per_line, is_note_on, is_right, is_used, writes_used_page,
-}
+import ../notes { are_lowest_unused_runs, has_one_per_line, is_note_on, is_right, is_used }
 import ../pages { PageRange }
 import ../reach { Reach, is_access }
 
@@ -113,7 +111,17 @@ proof fn filter_has_aliases_with(
 
   accesses_clash_where_mappings_do(mappings, lines, reach)
   sorted_aliases_ascend(all)
-  prove has_no_repeats(all.filter(alias => alias.concerns(domain)))
+
+  // The filter keeps whichever alias lists a page for one of the domain's pairs.
+  prove every a: Domain {
+    every b: Domain {
+      every page: Page {
+        if is_asked_about(domain, a, b) and is_listed(all, a, b, page) {
+          is_listed(all.filter(alias => alias.concerns(domain)), a, b, page)
+        }
+      }
+    }
+  }
 }
 
 proof fn agreeing_reach_has_same_aliases(
@@ -143,15 +151,17 @@ proof fn aliases_with_are_unique(
   require lists_clashes_with(domain, reach, lines, a), lists_clashes_with(domain, reach, lines, b)
   claim a == b
 
-  // They have the same aliases, and there's only one way to sort those.
+  // They have the same aliases: each has those of the other.
   prove every alias in a { b.has(alias) } by {
     has_each_whole_alias(domain, lines, reach, b, alias)
   }
 
+  // The other way round is alike.
   prove every alias in b { a.has(alias) } by {
     has_each_whole_alias(domain, lines, reach, a, alias)
   }
 
+  // There's only one way to sort those.
   sorted_aliases_ascend(a)
   sorted_aliases_ascend(b)
   same_members_sorted(a, b, (x, y) => place(x) < place(y))
@@ -208,6 +218,7 @@ proof fn domain_gets_its_notes(
     has_each_needed_note(declarations, mappings, all, note)
   }
 
+  // The other way round is alike.
   prove every note in wanted { found.has(note) } by {
     line_is_judged_alike(domain, mappings, kept, note)
     has_each_needed_note(lines, kept, found, note)
@@ -224,9 +235,6 @@ proof fn line_is_judged_alike(domain: Domain, mappings: [Mapping], kept: [Mappin
 
   line = note.line
   prove every page: Int { is_used(kept, line, page) == is_used(mappings, line, page) }
-  prove every writer: Domain {
-    writes_used_page(kept, line, writer) == writes_used_page(mappings, line, writer)
-  }
 }
 
 proof fn has_each_needed_note(
